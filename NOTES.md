@@ -1,0 +1,19 @@
+# Notes
+
+## Open questions about the spec
+- **Which comes first, when an arrival and a step down fall on the same tick?** We say the arrival,
+  and count that as part of "the caller acts on time". With whole ticks, no rounding keeps the bound
+  in the other order. If holding costs 100 a tick and a restart costs 150, then stepping down at
+  tick 0, 1 or 2 just ahead of an arrival costs 150, 250 or 350, where the planner pays 0, 100 or
+  150.
+- **Does a spell that never ends count?** We say no. A planner who knew that nobody would ever come
+  would sleep at once and never restart, and no policy can stay within twice that. Costs cover the
+  idle spells that an arrival has ended.
+
+## Rules that must always hold
+1. If I act on time, I never pay more than twice what a planner who knew every arrival would.
+2. I'm told to occupy the level that would be cheapest if the idle spell ended with this tick, so a
+   level that's never cheapest is never used.
+3. While my resource is idle it only sleeps more deeply, and while it's in use it stays ready.
+4. If I wait until I'm told to ask again, I miss no step, and I'm not woken for nothing.
+5. The costs that I'm shown are exactly what I paid, however large the numbers are.
