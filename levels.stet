@@ -1,0 +1,53 @@
+// The levels that a resource can occupy, and which of them is cheapest for an idle spell whose
+// length is known.
+
+// A time or a length of time, in a unit that the user chooses.
+pub type Ticks = Int where it >= 0
+
+// A cost, in a unit that the user chooses.
+pub type Price = Int where it >= 0
+
+// It costs `holding` to stay in the level for a tick, and `restart` to get from it back to ready.
+pub data Level { holding: Price, restart: Price }
+
+// The ready level's position in a list of levels.
+pub const ready = 0
+
+// Returns the position of the cheapest level for a spell of this length. A tie goes to the level
+// that's cheaper to restart, and then to the one that's listed first.
+pub fn cheapest(levels: [Level], length: u64) -> Size {
+  proved require levels.size > 0
+  claim is_cheapest(levels, result, length)
+
+  var best: Size = 0
+  for index, level in levels {
+    invariant best < levels.size
+    invariant every other in levels[..index] { is_no_worse(levels[best], other, length) }
+
+    if rank(level, length) < rank(levels[best], length) { best = index }
+  }
+
+  best
+}
+
+fn rank(level: Level, length: u64) -> (i128, Price) { (level.cost(length), level.restart) }
+
+// Returns the cost of spending a whole spell in this level, and then restarting.
+pub fn Level.cost(self, length: u64) -> i128 {
+  claim result == spell_cost(self, length)
+
+  i128(@holding) * length + @restart
+}
+
+// The claims are written in terms of these definitions, whose arithmetic is exact.
+
+pub spec fn spell_cost(level: Level, length: Int) -> Int { level.holding * length + level.restart }
+
+pub spec fn is_no_worse(level: Level, other: Level, length: Int) -> Bool {
+  spell_cost(level, length) < spell_cost(other, length)
+    or (spell_cost(level, length) == spell_cost(other, length) and level.restart <= other.restart)
+}
+
+pub spec fn is_cheapest(levels: [Level], index: Int, length: Int) -> Bool {
+  0 <= index < levels.size and every other in levels { is_no_worse(levels[index], other, length) }
+}
