@@ -6,7 +6,11 @@ pub module
 must only panic explicitly
 
 import ./levels
+import ./policy
 
 pub type Ticks = levels.Ticks
 pub type Price = levels.Price
 pub type Level = levels.Level
+pub type Policy = policy.Policy
+pub type Step = policy.Step
+pub type InvalidLevels = policy.InvalidLevels

@@ -1,0 +1,136 @@
+// Derives the ski-rental thresholds from a list of levels.
+//
+// Each tick of an idle spell is spent in the level that would be cheapest if the spell ended with
+// that tick. So a tick never costs more than it adds to the planner's bill, and all the holding
+// comes to no more than that bill. The restart is part of what the planner would pay in the last of
+// those levels, so it's no more than the bill either.
+
+import ./levels { Level, Ticks, cheapest, is_cheapest, is_no_worse, ready, spell_cost }
+
+// Once a resource has been idle for `after` ticks, it moves to the level at position `level`.
+pub data Step { after: Ticks, level: Size }
+
+// The levels as they were given, and the steps down through them, in the order that they're taken.
+pub type Policy { pub readonly levels: List<Level>, pub readonly steps: List<Step> }
+  claim @levels.size > 0 and @levels[ready].restart == 0
+  claim descends(@levels, @steps)
+  claim every taken in 0..=@steps.size { is_right_after(@levels, @steps, taken) }
+
+pub type InvalidLevels = no_levels | ready_level_not_free
+
+InvalidLevels is Shown {
+  fn text(self) -> Text {
+    match self {
+      :no_levels => "a policy needs at least one level"
+      :ready_level_not_free => "the first level is the ready one, so its restart cost must be 0"
+    }
+  }
+}
+
+// The first level is the ready one. The others can be in any order.
+pub fn Policy.new(levels: [Level]) -> Policy fails InvalidLevels {
+  claim fails == (levels.size == 0 or levels[0].restart != 0)
+  claim if succeeds { result.levels == levels }
+  claim terminates
+
+  if levels.is_empty() { fail :no_levels }
+  if levels[ready].restart != 0 { fail :ready_level_not_free }
+
+  var steps = List<Step>(), current: Size = ready, since: u64 = 0
+  loop {
+    invariant current == level_after(steps, steps.size) and since == shortest(steps, steps.size)
+    invariant is_cheapest(levels, current, since) and descends(levels, steps)
+    invariant every taken in 0..steps.size { is_right_after(levels, steps, taken) }
+    decreases levels[current].holding
+
+    step = next_step(levels, current, since) else return Policy { levels, steps }
+    steps.push(step)
+    current = step.level
+    since = u64(step.after) + 1
+  }
+}
+
+// Returns the step that leaves the current level, which is the cheapest for a spell of `since`
+// ticks. Returns none if it's the cheapest for all longer spells too.
+fn next_step(levels: [Level], current: Size, since: u64) -> Step? {
+  proved require is_cheapest(levels, current, since)
+  claim every length: u64 {
+    if since <= length and (result is not some(step) or length <= step.after) {
+      is_cheapest(levels, current, length)
+    }
+  }
+
+  claim if result is some(step) {
+    since <= step.after
+      and is_cheapest(levels, step.level, step.after + 1)
+      and is_deeper(levels[step.level], levels[current])
+  }
+
+  var earliest: Ticks? = none
+  for index, other in levels {
+    invariant every seen in levels[..index] {
+      if seen.holding < levels[current].holding {
+        earliest is some(after) and is_no_worse(levels[current], seen, after)
+      }
+    }
+
+    invariant if earliest is some(after) {
+      since <= after and any seen in levels { overtakes(seen, levels[current], after + 1) }
+    }
+
+    if other.holding >= levels[current].holding { continue }
+    crossing = threshold(levels[current], other)
+    earliest = min(earliest else crossing, crossing)
+  }
+
+  after = try earliest
+  Step { after, level: cheapest(levels, u64(after) + 1) }
+}
+
+// Returns the longest spell for which `level` costs no more than `deeper`.
+//
+// This has to round down. Otherwise one more tick could be spent in a level whose holding cost is
+// far more than the planner's whole bill.
+fn threshold(level: Level, deeper: Level) -> Ticks {
+  proved require is_deeper(deeper, level)
+  claim is_no_worse(level, deeper, result) and overtakes(deeper, level, result + 1)
+
+  (deeper.restart - level.restart) / (level.holding - deeper.holding)
+}
+
+// The claims are written in terms of these definitions. `taken` counts steps.
+
+pub spec fn level_after(steps: [Step], taken: Int) -> Int {
+  if 0 < taken <= steps.size { steps[taken - 1].level } else { ready }
+}
+
+// The length of the shortest spell in which that many steps are taken.
+pub spec fn shortest(steps: [Step], taken: Int) -> Int {
+  if 0 < taken <= steps.size { steps[taken - 1].after + 1 } else { 0 }
+}
+
+// The level after these steps is the cheapest for every spell that ends before the next step.
+pub spec fn is_right_after(levels: [Level], steps: [Step], taken: Int) -> Bool {
+  every length: u64 {
+    if shortest(steps, taken) <= length
+        and (steps.get(taken) is not some(next) or length <= next.after) {
+      is_cheapest(levels, level_after(steps, taken), length)
+    }
+  }
+}
+
+spec fn overtakes(level: Level, other: Level, length: Int) -> Bool {
+  spell_cost(level, length) < spell_cost(other, length)
+}
+
+pub spec fn is_deeper(level: Level, other: Level) -> Bool {
+  level.holding < other.holding and level.restart >= other.restart
+}
+
+// Each step comes later than the one before it, and leads to a deeper level.
+pub spec fn descends(levels: [Level], steps: [Step]) -> Bool {
+  (every step in steps { step.level < levels.size }) and every j in 0..steps.size {
+    (every i in 0..j { steps[i].after < steps[j].after })
+      and is_deeper(levels[steps[j].level], levels[level_after(steps, j)])
+  }
+}

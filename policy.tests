@@ -1,0 +1,47 @@
+import ./helpers { levels_of, radio }
+
+fn steps_of(pairs: [(Int, Int)]) -> List<(Int, Int)> {
+  Policy.new(levels_of(pairs)).steps.map(step => (Int(step.after), Int(step.level)))
+}
+
+test "a step comes where two levels cost the same" {
+  expect Policy.new(radio()).steps == [Step { after: 5, level: 1 }, Step { after: 25, level: 2 }]
+}
+
+test "a threshold is rounded down, even to 0" {
+  expect steps_of([(100, 0), (0, 199)]) == [(1, 1)]
+  expect steps_of([(100, 0), (0, 1)]) == [(0, 1)]
+}
+
+test "sleep levels can be listed in any order" {
+  expect steps_of([(10, 0), (0, 130), (4, 30)]) == [(5, 2), (25, 1)]
+}
+
+test "a level that's never cheapest is left out" {
+  // It costs more to hold than the ready level, or just as much.
+  expect steps_of([(10, 0), (11, 0), (10, 0), (10, 5)]) == []
+
+  // The deepest level overtakes the ready one first.
+  expect steps_of([(10, 0), (9, 50), (0, 100)]) == [(10, 2)]
+
+  // It only ties, at 10 ticks.
+  expect steps_of([(10, 0), (5, 50), (0, 100)]) == [(10, 2)]
+
+  // It's the cheapest only from 10.2 to 10.8 ticks.
+  expect steps_of([(10, 0), (5, 51), (0, 105)]) == [(10, 2)]
+}
+
+test "a level that's free to restart is entered at once" {
+  expect steps_of([(10, 0), (3, 0), (0, 9)]) == [(0, 1), (3, 2)]
+}
+
+test "the largest costs give exact thresholds" {
+  most = Int.max_value()
+  expect steps_of([(1, 0), (0, most)]) == [(most, 1)]
+  expect steps_of([(most, 0), (1, most - 2), (0, most)]) == [(0, 1), (2, 2)]
+}
+
+test "there has to be a ready level that restarts for free" {
+  expect Policy.new([]) fails :no_levels
+  expect Policy.new(levels_of([(10, 1), (0, 0)])) fails :ready_level_not_free
+}
