@@ -14,3 +14,4 @@ pub type Level = levels.Level
 pub type Policy = policy.Policy
 pub type Step = policy.Step
 pub type InvalidLevels = policy.InvalidLevels
+pub type Advice = policy.Advice

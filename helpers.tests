@@ -8,3 +8,19 @@ pub fn levels_of(pairs: [(Int, Int)]) -> List<Level> {
 
 // Its thresholds are exactly 5 and 25.
 pub fn radio() -> List<Level> { levels_of([(10, 0), (4, 30), (0, 130)]) }
+
+// Generated numbers are kept small, so that ties and thresholds are met often.
+pub type Small = Int where 0 <= it <= 12
+pub type Modest = Int where 0 <= it <= 60
+pub data SmallLevels { ready_holding: Small, sleeping: List<(Small, Modest)> }
+
+pub fn SmallLevels.list(self) -> List<Level> {
+  [Level { holding: @ready_holding, restart: 0 }]
+    + @sleeping.map(((holding, restart)) => Level { holding, restart })
+}
+
+// The rule in the spec's words: the level that would be cheapest if the spell ended with this tick.
+pub fn plain_level(levels: [Level], idle_for: Int) -> Int {
+  ranked = levels.map(level => (level.holding * (idle_for + 1) + level.restart, level.restart))
+  ranked.find_min_by(rank => rank) else panic("there's a ready level")
+}

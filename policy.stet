@@ -16,6 +16,9 @@ pub type Policy { pub readonly levels: List<Level>, pub readonly steps: List<Ste
   claim descends(@levels, @steps)
   claim every taken in 0..=@steps.size { is_right_after(@levels, @steps, taken) }
 
+// The position of the level to occupy, and the time of the next step down, if there will be one.
+pub data Advice { level: Size, ask_again_at: Ticks? }
+
 pub type InvalidLevels = no_levels | ready_level_not_free
 
 InvalidLevels is Shown {
@@ -49,6 +52,33 @@ pub fn Policy.new(levels: [Level]) -> Policy fails InvalidLevels {
     since = u64(step.after) + 1
   }
 }
+
+// Says what to do once a resource has been idle for this long. The time in the answer is also
+// counted from the start of the spell.
+pub fn Policy.advise(self, idle_for: Ticks) -> Advice {
+  claim is_cheapest(@levels, result.level, idle_for + 1)
+  claim if result.ask_again_at is some(next) { next > idle_for }
+
+  taken = @steps_due(idle_for)
+  Advice { level: @level_after(taken), ask_again_at: @next_step_at(taken) }
+}
+
+// Counts the steps that a resource should have taken once it has been idle for this long.
+internal fn Policy.steps_due(self, idle_for: Ticks) -> Size {
+  claim result <= @steps.size
+  claim every index, step in @steps { (index < result) == (step.after <= idle_for) }
+
+  @steps.partition_point(step => step.after <= idle_for)
+}
+
+internal fn Policy.level_after(self, taken: Size) -> Size {
+  proved require taken <= @steps.size
+  claim result == level_after(@steps, taken) and result < @levels.size
+
+  if taken == 0 { ready } else { @steps[taken - 1].level }
+}
+
+internal fn Policy.next_step_at(self, taken: Size) -> Ticks? { @steps.get(taken)?.after }
 
 // Returns the step that leaves the current level, which is the cheapest for a spell of `since`
 // ticks. Returns none if it's the cheapest for all longer spells too.

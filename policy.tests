@@ -1,4 +1,4 @@
-import ./helpers { levels_of, radio }
+import ./helpers { SmallLevels, levels_of, plain_level, radio }
 
 fn steps_of(pairs: [(Int, Int)]) -> List<(Int, Int)> {
   Policy.new(levels_of(pairs)).steps.map(step => (Int(step.after), Int(step.level)))
@@ -44,4 +44,24 @@ test "the largest costs give exact thresholds" {
 test "there has to be a ready level that restarts for free" {
   expect Policy.new([]) fails :no_levels
   expect Policy.new(levels_of([(10, 1), (0, 0)])) fails :ready_level_not_free
+}
+
+test "advice names a level and the time of the next step" {
+  policy = Policy.new(radio())
+  expect policy.advise(each(0, 4)) == Advice { level: 0, ask_again_at: 5 }
+  expect policy.advise(each(5, 24)) == Advice { level: 1, ask_again_at: 25 }
+  expect policy.advise(each(25, Int.max_value())) == Advice { level: 2, ask_again_at: none }
+}
+
+test "advice agrees with trying every level at every tick" (small: SmallLevels) {
+  levels = small.list()
+  policy = Policy.new(levels)
+
+  // No threshold is later than the largest restart cost, which is 60.
+  expected = List.filled_by(63, tick => plain_level(levels, tick))
+  for tick, level in expected {
+    advice = policy.advise(tick)
+    expect advice.level == level
+    expect advice.ask_again_at == expected[tick..].find_where(it => it != level).map(n => tick + n)
+  }
 }
