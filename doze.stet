@@ -7,6 +7,7 @@ must only panic explicitly
 
 import ./levels
 import ./policy
+import ./resource
 
 pub type Ticks = levels.Ticks
 pub type Price = levels.Price
@@ -15,3 +16,5 @@ pub type Policy = policy.Policy
 pub type Step = policy.Step
 pub type InvalidLevels = policy.InvalidLevels
 pub type Advice = policy.Advice
+pub type Resource = resource.Resource
+pub type TimeWentBackward = resource.TimeWentBackward

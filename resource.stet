@@ -1,0 +1,111 @@
+// Follows one resource through its idle spells, on the caller's clock.
+
+import ./levels { Ticks, is_cheapest, ready }
+import ./policy { Advice, Policy }
+
+// An idle spell that began at `since`, in which `taken` of the policy's steps have been taken.
+type Spell { since: Ticks, taken: Size = 0 }
+
+// `clock` is the latest time that was given. There's no spell while the resource is in use.
+pub type Resource { pub readonly policy: Policy, pub readonly clock: Ticks, spell: Spell? }
+  claim if @spell is some(spell) {
+    spell.since <= @clock
+      and spell.taken <= @policy.steps.size
+      and (spell.taken == 0 or @policy.steps[spell.taken - 1].after <= @clock - spell.since)
+  }
+
+  claim every pub method { @policy == old @policy }
+
+// A call was given a time that's earlier than one the resource had already been given.
+pub data TimeWentBackward { now: Ticks, latest: Ticks }
+
+TimeWentBackward is Shown {
+  fn text(self) -> Text { "the time went backward, from {@latest} to {@now}" }
+}
+
+// The resource starts out ready and in use, so call `release` when it's first idle.
+pub fn Resource.new(take policy: Policy) -> Resource {
+  claim result.policy == old policy and result.clock == 0 and result.idle_since() is none
+
+  Resource { policy, clock: 0, spell: none }
+}
+
+// Returns the time that the current idle spell began, or none if the resource is in use.
+pub fn Resource.idle_since(self) -> Ticks? { @spell?.since }
+
+// Returns the position of the level that the resource was last told to occupy.
+pub fn Resource.level(self) -> Size {
+  claim result < @policy.levels.size
+  claim if @idle_since() is none { result == ready }
+
+  if @spell is some(spell) { @policy.level_after(spell.taken) } else { ready }
+}
+
+// Says that the work is done, which starts an idle spell unless one has already begun.
+//
+// This never steps down, so that another arrival in the same tick finds the resource ready. If a
+// step is due at once, the answer says to ask again at `now`.
+pub fn Resource.release(edit self, now: Ticks) -> Advice fails TimeWentBackward {
+  claim fails == (now < old @clock)
+  claim if fails { self == old self } else { @clock == now and result == @standing_advice() }
+  claim if succeeds { @idle_since() == ((old self).idle_since() else now) }
+  claim @level() == (old self).level()
+
+  @set_clock(now)
+  if @spell is none { @spell = Spell { since: now } }
+  @standing_advice()
+}
+
+// Takes the steps that are due, and says which level to occupy and when to ask again. It's safe to
+// ask early, or from a timer that was set for an earlier spell. A resource that's in use stays
+// ready.
+//
+// If something arrives in this same tick, call `arrive` first.
+pub fn Resource.advise(edit self, now: Ticks) -> Advice fails TimeWentBackward {
+  claim fails == (now < old @clock)
+  claim if fails { self == old self } else { @clock == now and result == @standing_advice() }
+  claim @idle_since() == (old self).idle_since()
+  claim if succeeds and @idle_since() is some(since) {
+    spec advice = @policy.advise(now - since)
+
+    result.level == advice.level
+      and if advice.ask_again_at is some(after) and since + after <= Int.max_value() {
+        result.ask_again_at is some(next) and next == since + after
+      } else {
+        result.ask_again_at is none
+      }
+  }
+
+  @set_clock(now)
+  if edit @spell is some(spell) { spell.taken = @policy.steps_due(now - spell.since) }
+  @standing_advice()
+}
+
+// Says that work has arrived, which ends any idle spell. Returns the position of the level to
+// restart from.
+pub fn Resource.arrive(edit self, now: Ticks) -> Size fails TimeWentBackward {
+  claim fails == (now < old @clock)
+  claim if fails { self == old self } else { @clock == now and @idle_since() is none }
+  claim if succeeds { result == (old self).level() }
+
+  @set_clock(now)
+  level = @level()
+  @spell = none
+  level
+}
+
+fn Resource.set_clock(edit self, now: Ticks) {
+  if now < @clock { fail TimeWentBackward { now, latest: @clock } }
+  @clock = now
+}
+
+internal fn Resource.standing_advice(self) -> Advice {
+  Advice { level: @level(), ask_again_at: @next_step_at() }
+}
+
+// A step that falls after the largest time can never be due, so it counts as none.
+fn Resource.next_step_at(self) -> Ticks? {
+  spell = try @spell
+  after = try @policy.next_step_at(spell.taken)
+  try spell.since.checked_add(after)
+}
