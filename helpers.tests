@@ -24,3 +24,20 @@ pub fn plain_level(levels: [Level], idle_for: Int) -> Int {
   ranked = levels.map(level => (level.holding * (idle_for + 1) + level.restart, level.restart))
   ranked.find_min_by(rank => rank) else panic("there's a ready level")
 }
+
+// The least that any plan costs, found by letting it change level before every tick. Stepping down
+// is free, and stepping up costs the difference between the two restart costs.
+pub fn plain_planner_cost(levels: [Level], length: Int) -> Int {
+  var remaining = levels.map(level => Int(level.restart))
+  for _ in 0..length {
+    remaining = levels.map(from => {
+      options = List.filled_by(
+        levels.size,
+        to => max(from.restart - levels[to].restart, 0) + levels[to].holding + remaining[to],
+      )
+      options.min() else panic("there's a ready level")
+    })
+  }
+
+  remaining[0]
+}

@@ -39,9 +39,27 @@ pub fn Level.cost(self, length: u64) -> i128 {
   i128(@holding) * length + @restart
 }
 
+// Returns what a spell costs a planner who knows its length.
+pub fn planner_cost(levels: [Level], length: Ticks) -> i128 {
+  proved require levels.size > 0
+  claim result == least_cost(levels, length)
+
+  levels[cheapest(levels, u64(length))].cost(u64(length))
+}
+
 // The claims are written in terms of these definitions, whose arithmetic is exact.
 
 pub spec fn spell_cost(level: Level, length: Int) -> Int { level.holding * length + level.restart }
+
+// The cost of a spell in the best level for it. proved.stet shows that no plan costs less.
+pub spec fn least_cost(levels: [Level], length: Int) -> Int {
+  claim every level in levels { result <= spell_cost(level, length) }
+  claim levels.size == 0 or any level in levels { result == spell_cost(level, length) }
+
+  last = levels.last() else return 0
+  if levels.size == 1 { return spell_cost(last, length) }
+  min(least_cost(levels[..levels.size - 1], length), spell_cost(last, length))
+}
 
 pub spec fn is_no_worse(level: Level, other: Level, length: Int) -> Bool {
   spell_cost(level, length) < spell_cost(other, length)

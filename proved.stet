@@ -1,6 +1,6 @@
 // The package's promises that take more than one call to state. This file is only here for its
 // proofs, and users can't import it.
-import ./levels { Ticks }
+import ./levels { Level, Ticks, least_cost, spell_cost }
 import ./policy { Policy, is_deeper }
 
 // The longer a resource is idle, the more deeply it sleeps.
@@ -24,5 +24,51 @@ pub proof fn asks_again_just_in_time(policy: Policy, earlier: Ticks, later: Tick
     second.level != first.level
   } else {
     second == first
+  }
+}
+
+// A plan for one idle spell is a list of stays, which may go up and down through the levels.
+pub data Stay { level: Level, ticks: Ticks }
+
+pub spec fn plan_length(plan: [Stay]) -> Int { plan.sum(stay => stay.ticks) }
+
+// What a plan costs, if it ends by moving to a level whose restart cost is `next_restart`. Stepping
+// down is free, and stepping up costs only the difference between the two restart costs.
+pub spec fn plan_cost(plan: [Stay], next_restart: Int) -> Int {
+  last = plan.last() else return 0
+  plan_cost(plan[..plan.size - 1], last.level.restart)
+    + last.level.holding * last.ticks
+    + max(last.level.restart - next_restart, 0)
+}
+
+// The planner that we compare with stays in one level for a whole spell. Changing levels wouldn't
+// save it anything.
+pub proof fn no_plan_beats_the_planner(levels: [Level], plan: [Stay]) {
+  require plan.size > 0 and every stay in plan { levels.has(stay.level) }
+
+  claim least_cost(levels, plan_length(plan)) <= plan_cost(plan, 0)
+
+  one_level_does_as_well(plan, 0)
+}
+
+// The level in a plan that's cheapest to hold.
+spec fn thriftiest(plan: [Stay]) -> Level {
+  claim plan.size == 0 or any stay in plan { stay.level == result }
+
+  last = plan.last() else return Level { holding: 0, restart: 0 }
+  if plan.size == 1 { return last.level }
+  earlier = thriftiest(plan[..plan.size - 1])
+  if last.level.holding < earlier.holding { last.level } else { earlier }
+}
+
+proof fn one_level_does_as_well(plan: [Stay], next_restart: Int) {
+  require plan.size > 0
+
+  claim thriftiest(plan).holding * plan_length(plan)
+      + max(thriftiest(plan).restart - next_restart, 0)
+    <= plan_cost(plan, next_restart)
+
+  if plan.size > 1 {
+    one_level_does_as_well(plan[..plan.size - 1], plan[plan.size - 1].level.restart)
   }
 }
