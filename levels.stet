@@ -69,3 +69,20 @@ pub spec fn is_no_worse(level: Level, other: Level, length: Int) -> Bool {
 pub spec fn is_cheapest(levels: [Level], index: Int, length: Int) -> Bool {
   0 <= index < levels.size and every other in levels { is_no_worse(levels[index], other, length) }
 }
+
+// A longer spell costs the planner more, but by no more than staying ready for the extra ticks.
+pub proof fn least_cost_grows(levels: [Level], shorter: Int, longer: Int) {
+  require levels.size > 0 and levels[ready].restart == 0 and 0 <= shorter <= longer
+
+  claim least_cost(levels, shorter) <= least_cost(levels, longer)
+  claim least_cost(levels, longer)
+    <= least_cost(levels, shorter) + levels[ready].holding * (longer - shorter)
+}
+
+// Ticks in the level that's cheapest at their end cost no more than they add to the planner's bill.
+pub proof fn cheapest_keeps_pace(levels: [Level], index: Int, shorter: Int, longer: Int) {
+  require is_cheapest(levels, index, longer)
+
+  claim levels[index].holding * (longer - shorter)
+    <= least_cost(levels, longer) - least_cost(levels, shorter)
+}

@@ -41,7 +41,7 @@ pub fn Policy.new(levels: [Level]) -> Policy fails InvalidLevels {
 
   var steps = List<Step>(), current: Size = ready, since: u64 = 0
   loop {
-    invariant current == level_after(steps, steps.size) and since == shortest(steps, steps.size)
+    invariant current == level_reached(steps, steps.size) and since == shortest(steps, steps.size)
     invariant is_cheapest(levels, current, since) and descends(levels, steps)
     invariant every taken in 0..steps.size { is_right_after(levels, steps, taken) }
     decreases levels[current].holding
@@ -73,7 +73,7 @@ internal fn Policy.steps_due(self, idle_for: Ticks) -> Size {
 
 internal fn Policy.level_after(self, taken: Size) -> Size {
   proved require taken <= @steps.size
-  claim result == level_after(@steps, taken) and result < @levels.size
+  claim result == level_reached(@steps, taken) and result < @levels.size
 
   if taken == 0 { ready } else { @steps[taken - 1].level }
 }
@@ -130,7 +130,7 @@ fn threshold(level: Level, deeper: Level) -> Ticks {
 
 // The claims are written in terms of these definitions. `taken` counts steps.
 
-pub spec fn level_after(steps: [Step], taken: Int) -> Int {
+pub spec fn level_reached(steps: [Step], taken: Int) -> Int {
   if 0 < taken <= steps.size { steps[taken - 1].level } else { ready }
 }
 
@@ -144,7 +144,7 @@ pub spec fn is_right_after(levels: [Level], steps: [Step], taken: Int) -> Bool {
   every length: u64 {
     if shortest(steps, taken) <= length
         and (steps.get(taken) is not some(next) or length <= next.after) {
-      is_cheapest(levels, level_after(steps, taken), length)
+      is_cheapest(levels, level_reached(steps, taken), length)
     }
   }
 }
@@ -161,6 +161,12 @@ pub spec fn is_deeper(level: Level, other: Level) -> Bool {
 pub spec fn descends(levels: [Level], steps: [Step]) -> Bool {
   (every step in steps { step.level < levels.size }) and every j in 0..steps.size {
     (every i in 0..j { steps[i].after < steps[j].after })
-      and is_deeper(levels[steps[j].level], levels[level_after(steps, j)])
+      and is_deeper(levels[steps[j].level], levels[level_reached(steps, j)])
   }
+}
+
+pub proof fn holds_for_no_more_than_ready(policy: Policy, taken: Size) {
+  require taken <= policy.steps.size
+
+  claim policy.levels[level_reached(policy.steps, taken)].holding <= policy.levels[ready].holding
 }

@@ -1,19 +1,13 @@
 // Follows one resource through its idle spells, on the caller's clock.
 
-import ./levels { Ticks, is_cheapest, ready }
+import ./levels { Ticks, ready }
 import ./policy { Advice, Policy }
+import ./spell { Spell }
 
-// An idle spell that began at `since`, in which `taken` of the policy's steps have been taken.
-type Spell { since: Ticks, taken: Size = 0 }
-
-// `clock` is the latest time that was given. There's no spell while the resource is in use.
+// `clock` is the latest time that was given, and the spell runs up to it. There's no spell while
+// the resource is in use.
 pub type Resource { pub readonly policy: Policy, pub readonly clock: Ticks, spell: Spell? }
-  claim if @spell is some(spell) {
-    spell.since <= @clock
-      and spell.taken <= @policy.steps.size
-      and (spell.taken == 0 or @policy.steps[spell.taken - 1].after <= @clock - spell.since)
-  }
-
+  claim if @spell is some(spell) { spell.length <= @clock and spell.follows(@policy) }
   claim every pub method { @policy == old @policy }
 
 // A call was given a time that's earlier than one the resource had already been given.
@@ -31,7 +25,10 @@ pub fn Resource.new(take policy: Policy) -> Resource {
 }
 
 // Returns the time that the current idle spell began, or none if the resource is in use.
-pub fn Resource.idle_since(self) -> Ticks? { @spell?.since }
+pub fn Resource.idle_since(self) -> Ticks? {
+  spell = try @spell
+  @clock - spell.length
+}
 
 // Returns the position of the level that the resource was last told to occupy.
 pub fn Resource.level(self) -> Size {
@@ -52,7 +49,7 @@ pub fn Resource.release(edit self, now: Ticks) -> Advice fails TimeWentBackward 
   claim @level() == (old self).level()
 
   @set_clock(now)
-  if @spell is none { @spell = Spell { since: now } }
+  if @spell is none { @spell = Spell {} }
   @standing_advice()
 }
 
@@ -77,7 +74,7 @@ pub fn Resource.advise(edit self, now: Ticks) -> Advice fails TimeWentBackward {
   }
 
   @set_clock(now)
-  if edit @spell is some(spell) { spell.taken = @policy.steps_due(now - spell.since) }
+  if edit @spell is some(spell) { spell.step_down(@policy) }
   @standing_advice()
 }
 
@@ -96,6 +93,7 @@ pub fn Resource.arrive(edit self, now: Ticks) -> Size fails TimeWentBackward {
 
 fn Resource.set_clock(edit self, now: Ticks) {
   if now < @clock { fail TimeWentBackward { now, latest: @clock } }
+  if edit @spell is some(spell) { spell.extend(@policy, spell.length + (now - @clock)) }
   @clock = now
 }
 
@@ -107,5 +105,5 @@ internal fn Resource.standing_advice(self) -> Advice {
 fn Resource.next_step_at(self) -> Ticks? {
   spell = try @spell
   after = try @policy.next_step_at(spell.taken)
-  try spell.since.checked_add(after)
+  try (@clock - spell.length).checked_add(after)
 }

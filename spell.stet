@@ -1,0 +1,92 @@
+// One idle spell, and what it has cost so far. The factor of two comes from here: the holding costs
+// no more than the planner's bill, and neither does the restart.
+
+import ./levels {
+  Level, Ticks, cheapest_keeps_pace, is_cheapest, least_cost, least_cost_grows, ready,
+}
+import ./policy { Policy, holds_for_no_more_than_ready, shortest }
+
+// A sum of costs. It's wide enough to hold the largest price for the longest time.
+pub type Total = i128 where 0 <= it < 1 << 126
+
+// `taken` counts the policy's steps that have been taken, and `late_ticks` counts the ticks that
+// passed while another was due.
+pub data Spell { length: Ticks = 0, taken: Size = 0, holding: Total = 0, late_ticks: Ticks = 0 }
+
+// Charges for the ticks that bring the spell to this length, which were spent in its current level.
+pub fn Spell.extend(edit self, policy: Policy, length: Ticks) {
+  proved require @follows(policy) and length >= @length
+  claim @follows(policy) and @length == length and @taken == old @taken
+  claim @holding == old @holding + @level(policy).holding * (length - old @length)
+
+  on_time_until = (policy.next_step_at(@taken) else length).clamp(@length, length)
+
+  // The ticks that are on time keep pace with the planner, and a late one is no worse than ready.
+  spec level = policy.level_after(@taken)
+  spec rate = policy.levels[level].holding
+  spec ready_rate = policy.levels[ready].holding
+  proof holds_for_no_more_than_ready(policy, @taken)
+  proof least_cost_grows(policy.levels, on_time_until, length)
+  prove rate * (on_time_until - @length)
+      <= least_cost(policy.levels, on_time_until) - least_cost(policy.levels, @length) by {
+    if on_time_until > @length {
+      prove is_cheapest(policy.levels, level, u64(on_time_until))
+      cheapest_keeps_pace(policy.levels, level, @length, on_time_until)
+    }
+  }
+
+  prove rate * (length - on_time_until) <= ready_rate * (length - on_time_until)
+  prove rate * (length - @length) <= ready_rate * (length - @length)
+
+  @holding += i128(@level(policy).holding) * (length - @length)
+  @late_ticks += length - on_time_until
+  @length = length
+}
+
+// Takes the steps that are due.
+pub fn Spell.step_down(edit self, policy: Policy) {
+  proved require @follows(policy)
+  claim @follows(policy) and self == Spell { ..old self, taken: policy.steps_due(@length) }
+
+  @taken = policy.steps_due(@length)
+}
+
+// Returns the cost of restarting now.
+pub fn Spell.restart(self, policy: Policy) -> Total {
+  proved require @follows(policy)
+  claim result
+    <= least_cost(policy.levels, @length)
+      + if @has_just_stepped(policy) { policy.levels[ready].holding } else { 0 }
+
+  // The level was the cheapest for some spell that's at most one tick longer than this one.
+  spec entered = shortest(policy.steps, @taken)
+  prove is_cheapest(policy.levels, policy.level_after(@taken), u64(entered))
+  prove @level(policy).restart <= least_cost(policy.levels, entered)
+  proof least_cost_grows(policy.levels, min(entered, @length), max(entered, @length))
+
+  @level(policy).restart
+}
+
+// Whether the latest step was due in this very tick. If the spell ends now, that step was early.
+pub fn Spell.has_just_stepped(self, policy: Policy) -> Bool {
+  proved require @follows(policy)
+
+  @taken > 0 and policy.steps[@taken - 1].after == @length
+}
+
+pub fn Spell.level(self, policy: Policy) -> Level {
+  proved require @taken <= policy.steps.size
+
+  policy.levels[policy.level_after(@taken)]
+}
+
+// No step was taken before it was due, and the holding has cost no more than the planner's bill,
+// apart from the late ticks.
+pub spec fn Spell.follows(self, policy: Policy) -> Bool {
+  ready_holding = policy.levels[ready].holding
+  @taken <= policy.steps.size
+    and shortest(policy.steps, @taken) <= @length + 1
+    and @late_ticks <= @length
+    and @holding <= ready_holding * @length
+    and @holding <= least_cost(policy.levels, @length) + ready_holding * @late_ticks
+}
