@@ -5,9 +5,11 @@ pub module
 
 must only panic explicitly
 
+import ./costs
 import ./levels
 import ./policy
 import ./resource
+import ./spell
 
 pub type Ticks = levels.Ticks
 pub type Price = levels.Price
@@ -18,3 +20,5 @@ pub type InvalidLevels = policy.InvalidLevels
 pub type Advice = policy.Advice
 pub type Resource = resource.Resource
 pub type TimeWentBackward = resource.TimeWentBackward
+pub type Costs = costs.Costs
+pub type Total = spell.Total

@@ -1,14 +1,31 @@
 // Follows one resource through its idle spells, on the caller's clock.
 
-import ./levels { Ticks, ready }
+import ./costs { Costs, cannot_overflow }
+import ./levels { Ticks, least_cost, ready }
 import ./policy { Advice, Policy }
 import ./spell { Spell }
 
 // `clock` is the latest time that was given, and the spell runs up to it. There's no spell while
 // the resource is in use.
-pub type Resource { pub readonly policy: Policy, pub readonly clock: Ticks, spell: Spell? }
-  claim if @spell is some(spell) { spell.length <= @clock and spell.follows(@policy) }
+pub type Resource {
+  pub readonly policy: Policy,
+  pub readonly clock: Ticks,
+  pub readonly costs: Costs,
+  spell: Spell?,
+}
+  // The bound, however the resource is called. A caller who's on time pays at most double.
+  claim @costs.total()
+    <= 2 * @costs.planner + @policy.levels[ready].holding * (@costs.late_ticks + @costs.early_steps)
+
+  claim cannot_overflow(@costs) and @costs.idle_ticks + (@spell?.length else 0) <= @clock
+  claim if @spell is some(spell) { spell.follows(@policy) }
   claim every pub method { @policy == old @policy }
+
+  // Each idle tick is charged once, at the rate of the level that was occupied.
+  claim every pub method {
+    @holding_so_far()
+      == (old self).holding_so_far() + (old self).idle_rate() * (@clock - old @clock)
+  }
 
 // A call was given a time that's earlier than one the resource had already been given.
 pub data TimeWentBackward { now: Ticks, latest: Ticks }
@@ -20,8 +37,9 @@ TimeWentBackward is Shown {
 // The resource starts out ready and in use, so call `release` when it's first idle.
 pub fn Resource.new(take policy: Policy) -> Resource {
   claim result.policy == old policy and result.clock == 0 and result.idle_since() is none
+  claim result.costs == Costs {}
 
-  Resource { policy, clock: 0, spell: none }
+  Resource { policy, clock: 0, costs: Costs {}, spell: none }
 }
 
 // Returns the time that the current idle spell began, or none if the resource is in use.
@@ -46,7 +64,7 @@ pub fn Resource.release(edit self, now: Ticks) -> Advice fails TimeWentBackward 
   claim fails == (now < old @clock)
   claim if fails { self == old self } else { @clock == now and result == @standing_advice() }
   claim if succeeds { @idle_since() == ((old self).idle_since() else now) }
-  claim @level() == (old self).level()
+  claim @level() == (old self).level() and @costs == old @costs
 
   @set_clock(now)
   if @spell is none { @spell = Spell {} }
@@ -61,7 +79,7 @@ pub fn Resource.release(edit self, now: Ticks) -> Advice fails TimeWentBackward 
 pub fn Resource.advise(edit self, now: Ticks) -> Advice fails TimeWentBackward {
   claim fails == (now < old @clock)
   claim if fails { self == old self } else { @clock == now and result == @standing_advice() }
-  claim @idle_since() == (old self).idle_since()
+  claim @idle_since() == (old self).idle_since() and @costs == old @costs
   claim if succeeds and @idle_since() is some(since) {
     spec advice = @policy.advise(now - since)
 
@@ -84,10 +102,16 @@ pub fn Resource.arrive(edit self, now: Ticks) -> Size fails TimeWentBackward {
   claim fails == (now < old @clock)
   claim if fails { self == old self } else { @clock == now and @idle_since() is none }
   claim if succeeds { result == (old self).level() }
+  claim if succeeds and (old self).idle_since() is some(since) {
+    @costs.planner == old @costs.planner + least_cost(@policy.levels, now - since)
+      and @costs.restart == old @costs.restart + @policy.levels[result].restart
+  } else {
+    @costs == old @costs
+  }
 
   @set_clock(now)
   level = @level()
-  @spell = none
+  if @spell.take() is some(spell) { @costs.add(spell, @policy) }
   level
 }
 
@@ -106,4 +130,11 @@ fn Resource.next_step_at(self) -> Ticks? {
   spell = try @spell
   after = try @policy.next_step_at(spell.taken)
   try (@clock - spell.length).checked_add(after)
+}
+
+// The holding cost of all the spells, including one that hasn't ended.
+pub spec fn Resource.holding_so_far(self) -> Int { @costs.holding + (@spell?.holding else 0) }
+
+spec fn Resource.idle_rate(self) -> Int {
+  if @spell is none { 0 } else { @policy.levels[@level()].holding }
 }

@@ -1,4 +1,4 @@
-import ./helpers { levels_of, radio }
+import ./helpers { SmallLevels, levels_of, plain_level, plain_planner_cost, radio }
 
 fn new_radio() -> Resource { Resource.new(Policy.new(radio())) }
 
@@ -54,4 +54,89 @@ test "a time that goes backward is refused, and changes nothing" {
   expect radio.advise(9) fails TimeWentBackward { now: 9, latest: 10 }
   expect radio.arrive(9) fails TimeWentBackward { now: 9, latest: 10 }
   expect radio == before
+}
+
+test "costs cover the spells that have ended, and not the time in use" {
+  var radio = new_radio()
+  _ = radio.release(100)
+  _ = radio.advise(105)
+  expect radio.costs == Costs {}
+  _ = radio.arrive(110)
+  _ = radio.arrive(150)
+  _ = radio.release(200)
+  _ = radio.arrive(203)
+  expect radio.costs == Costs { spells: 2, idle_ticks: 13, holding: 100, restart: 30, planner: 100 }
+  expect radio.costs.total() == 130
+}
+
+test "an arrival at a threshold is in time to prevent the step" {
+  var radio = new_radio()
+  _ = radio.release(0)
+  expect radio.arrive(5) == 0
+  expect radio.costs == Costs { spells: 1, idle_ticks: 5, holding: 50, planner: 50 }
+}
+
+test "a step just ahead of an arrival in the same tick is charged, and counted as early" {
+  var lamp = Resource.new(Policy.new(levels_of([(100, 0), (0, 150)])))
+  _ = lamp.release(0)
+  _ = lamp.advise(1)
+  expect lamp.arrive(1) == 1
+  expect lamp.costs.total() == 250 and lamp.costs.planner == 100 and lamp.costs.early_steps == 1
+}
+
+test "the largest prices for the longest time are added up exactly" {
+  most = Int.max_value()
+  var furnace = Resource.new(Policy.new(levels_of([(most, 0), (most - 1, most - 1)])))
+  _ = furnace.release(0)
+  _ = furnace.advise(most - 1)
+  _ = furnace.arrive(most)
+  expect furnace.costs.holding == i128(most) * most - 1
+  expect furnace.costs.restart == most - 1
+  expect furnace.costs.planner == i128(most) * most - 1
+}
+
+type Call = release | advise | arrive | wait(Wait)
+type Wait = Int where 1 <= it <= 9
+
+// The model keeps a meter running tick by tick, and knows nothing of thresholds.
+test "any calls, on time or not, agree with a meter" (small: SmallLevels, calls: List<Call>) {
+  levels = small.list()
+  var resource = Resource.new(Policy.new(levels))
+  var now = 0, level = 0, idle_for: Int? = none, running = Costs {}, settled = Costs {}
+  for call in calls {
+    match call {
+      :wait(ticks) => for _ in 0..ticks {
+        now += 1
+        if idle_for is some(length) {
+          running.idle_ticks += 1
+          running.holding += levels[level].holding
+          if level != plain_level(levels, length) { running.late_ticks += 1 }
+          idle_for = length + 1
+        }
+      }
+      :release => {
+        idle_for = idle_for else 0
+        expect resource.release(now).level == level
+      }
+      :advise => {
+        if idle_for is some(length) { level = plain_level(levels, length) }
+        expect resource.advise(now).level == level
+      }
+      :arrive => {
+        expect resource.arrive(now) == level
+        if idle_for.take() is some(length) {
+          running.spells += 1
+          running.restart += levels[level].restart
+          running.planner += plain_planner_cost(levels, length)
+          needed = if length == 0 { 0 } else { plain_level(levels, length - 1) }
+          if levels[level].holding < levels[needed].holding { running.early_steps += 1 }
+        }
+
+        level = 0
+        settled = running
+      }
+    }
+
+    expect resource.level() == level and resource.costs == settled
+  }
 }

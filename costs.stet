@@ -1,0 +1,51 @@
+// What a resource's idle spells have cost, beside what they would have cost the planner.
+
+import ./levels { Ticks, planner_cost }
+import ./policy { Policy }
+import ./spell { Spell, Total }
+
+// The totals over the spells that an arrival has ended. Time in use isn't counted, since it costs
+// the planner just as much.
+pub data Costs {
+  spells: Size = 0,
+  idle_ticks: Ticks = 0,
+  holding: Total = 0,
+  restart: Total = 0,
+
+  // What a planner who knew every arrival would have paid for the same spells.
+  planner: Total = 0,
+
+  // The ticks that passed after it was time to ask again, before the caller did.
+  late_ticks: Ticks = 0,
+
+  // The arrivals that were reported after a step down that was due in the same tick.
+  early_steps: Size = 0,
+}
+
+// Returns all that was paid. It's at most twice `planner`, plus the ready level's holding cost for
+// each late tick and each early step.
+pub fn Costs.total(self) -> i128 { @holding + @restart }
+
+// Adds a spell that an arrival has just ended.
+internal fn Costs.add(edit self, spell: Spell, policy: Policy) {
+  proved require spell.follows(policy)
+  proved require cannot_overflow(self) and @idle_ticks + spell.length <= Int.max_value()
+  claim cannot_overflow(self)
+
+  @spells += 1
+  @idle_ticks += spell.length
+  @holding += spell.holding
+  @restart += spell.restart(policy)
+  @planner += planner_cost(policy.levels, spell.length)
+  @late_ticks += spell.late_ticks
+  if spell.has_just_stepped(policy) { @early_steps += 1 }
+}
+
+// Each total is limited by a time or a count, which keeps it inside its type.
+pub spec fn cannot_overflow(costs: Costs) -> Bool {
+  costs.holding <= Int.max_value() * costs.idle_ticks
+    and costs.planner <= Int.max_value() * costs.idle_ticks
+    and costs.restart <= Int.max_value() * costs.spells
+    and costs.late_ticks <= costs.idle_ticks
+    and costs.early_steps <= costs.spells
+}
