@@ -1,7 +1,60 @@
 // The package's promises that take more than one call to state. This file is only here for its
 // proofs, and users can't import it.
-import ./levels { Level, Ticks, least_cost, spell_cost }
+import ./costs { Costs }
+import ./levels { Level, Ticks, least_cost }
 import ./policy { Policy, is_deeper }
+import ./resource { Resource }
+
+// The resource is in use for `busy` ticks, and then nothing arrives for `idle` ticks.
+pub data Visit { busy: Ticks, idle: Ticks }
+
+// The main promise. Over any sequence of arrivals, a caller who's on time pays at most twice what
+// the planner does.
+pub fn serve_on_time(policy: Policy, visits: [Visit]) -> Costs {
+  proved require visits.sum(visit => visit.busy + visit.idle) <= Int.max_value()
+  claim succeeds
+    and result.total() <= 2 * visits.sum(visit => least_cost(policy.levels, visit.idle))
+  claim succeeds and result.late_ticks == 0 and result.early_steps == 0
+  claim terminates
+
+  var resource = Resource.new(policy)
+  for index, visit in visits {
+    invariant resource.policy == policy and resource.idle_since() is none
+    invariant resource.clock == visits[..index].sum(done => done.busy + done.idle)
+    invariant resource.costs.late_ticks == 0 and resource.costs.early_steps == 0
+    invariant resource.costs.planner
+      == visits[..index].sum(done => least_cost(policy.levels, done.idle))
+
+    start = resource.clock + visit.busy
+    idle_on_time(edit resource, start, start + visit.idle)
+  }
+
+  resource.costs
+}
+
+// Being on time means asking again whenever told to, unless something has arrived by then.
+fn idle_on_time(edit resource: Resource, start: Ticks, arrival: Ticks) {
+  proved require resource.idle_since() is none and resource.clock <= start <= arrival
+  claim succeeds
+  claim resource.policy == old resource.policy and resource.idle_since() is none
+  claim resource.clock == arrival
+  claim resource.costs.late_ticks == old resource.costs.late_ticks
+  claim resource.costs.early_steps == old resource.costs.early_steps
+  claim resource.costs.planner
+    == old resource.costs.planner + least_cost(resource.policy.levels, arrival - start)
+
+  var advice = resource.release(start)
+  while advice.ask_again_at is some(next) and next < arrival {
+    invariant resource.policy == old resource.policy and resource.costs == old resource.costs
+    invariant resource.idle_since() == start and advice == resource.standing_advice()
+    invariant resource.is_on_time_for(arrival)
+    decreases arrival - (advice.ask_again_at else arrival).clamp(0, arrival)
+
+    advice = resource.advise(next)
+  }
+
+  _ = resource.arrive(arrival)
+}
 
 // The longer a resource is idle, the more deeply it sleeps.
 pub proof fn only_sleeps_more_deeply(policy: Policy, earlier: Ticks, later: Ticks) {

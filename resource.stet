@@ -138,3 +138,11 @@ pub spec fn Resource.holding_so_far(self) -> Int { @costs.holding + (@spell?.hol
 spec fn Resource.idle_rate(self) -> Int {
   if @spell is none { 0 } else { @policy.levels[@level()].holding }
 }
+
+// No step in this spell has been late or is overdue, and none would be early for this arrival.
+pub spec fn Resource.is_on_time_for(self, arrival: Int) -> Bool {
+  @spell is some(spell)
+    and spell.late_ticks == 0
+    and (@next_step_at() is not some(next) or next >= @clock)
+    and (@clock < arrival or (@clock == arrival and spell.taken == 0))
+}

@@ -1,0 +1,34 @@
+import ./helpers { Modest, SmallLevels, levels_of, plain_level, plain_planner_cost }
+
+fn spells_of(lengths: [Int]) -> List<Visit> { lengths.map(idle => Visit { busy: 1, idle }) }
+
+test "arriving just after each step reaches the bound" {
+  policy = Policy.new(levels_of([(1, 0), (0, 1000)]))
+  costs = serve_on_time(policy, spells_of([1001, 1001, 1001]))
+  expect costs.total() == 6000 and costs.planner == 3000
+}
+
+test "the bound survives a threshold that isn't a whole tick" {
+  policy = Policy.new(levels_of([(100, 0), (0, each(1, 99, 101, 150, 199))]))
+  costs = serve_on_time(policy, spells_of([each(0..4)]))
+  expect costs.total() <= 2 * costs.planner
+}
+
+test "an on-time caller pays at most double" (small: SmallLevels, lengths: List<Modest>) {
+  levels = small.list()
+  var paid = 0, best = 0
+  for length in lengths {
+    var level = 0
+    for tick in 0..length {
+      level = plain_level(levels, tick)
+      paid += levels[level].holding
+    }
+
+    paid += levels[level].restart
+    best += plain_planner_cost(levels, length)
+  }
+
+  costs = serve_on_time(Policy.new(levels), lengths.map(idle => Visit { busy: 0, idle }))
+  expect costs.total() == paid and costs.planner == best
+  expect paid <= 2 * best
+}
