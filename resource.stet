@@ -65,6 +65,7 @@ pub fn Resource.release(edit self, now: Ticks) -> Advice fails TimeWentBackward 
   claim if fails { self == old self } else { @clock == now and result == @standing_advice() }
   claim if succeeds { @idle_since() == ((old self).idle_since() else now) }
   claim @level() == (old self).level() and @costs == old @costs
+  claim if succeeds { result.level == @level() }
 
   @set_clock(now)
   if @spell is none { @spell = Spell {} }
@@ -80,6 +81,11 @@ pub fn Resource.advise(edit self, now: Ticks) -> Advice fails TimeWentBackward {
   claim fails == (now < old @clock)
   claim if fails { self == old self } else { @clock == now and result == @standing_advice() }
   claim @idle_since() == (old self).idle_since() and @costs == old @costs
+  claim if succeeds { result.level == @level() }
+  claim if succeeds and @idle_since() is none {
+    result == Advice { level: ready, ask_again_at: none }
+  }
+
   claim if succeeds and @idle_since() is some(since) {
     spec advice = @policy.advise(now - since)
 
