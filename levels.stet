@@ -21,9 +21,6 @@ pub fn cheapest(levels: [Level], length: u64) -> Size {
 
   var best: Size = 0
   for index, level in levels {
-    invariant best < levels.size
-    invariant every other in levels[..index] { is_no_worse(levels[best], other, length) }
-
     if rank(level, length) < rank(levels[best], length) { best = index }
   }
 

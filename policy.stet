@@ -42,7 +42,6 @@ pub fn Policy.new(levels: [Level]) -> Policy fails InvalidLevels {
   var steps = List<Step>(), current: Size = ready, since: u64 = 0
   loop {
     invariant current == level_reached(steps, steps.size) and since == shortest(steps, steps.size)
-    invariant is_cheapest(levels, current, since) and descends(levels, steps)
     invariant every taken in 0..steps.size { is_right_after(levels, steps, taken) }
     decreases levels[current].holding
 

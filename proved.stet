@@ -19,9 +19,6 @@ pub fn serve_on_time(policy: Policy, visits: [Visit]) -> Costs {
 
   var resource = Resource.new(policy)
   for index, visit in visits {
-    invariant resource.policy == policy and resource.idle_since() is none
-    invariant resource.clock == visits[..index].sum(done => done.busy + done.idle)
-    invariant resource.costs.late_ticks == 0 and resource.costs.early_steps == 0
     invariant resource.costs.planner
       == visits[..index].sum(done => least_cost(policy.levels, done.idle))
 
@@ -45,7 +42,6 @@ fn idle_on_time(edit resource: Resource, start: Ticks, arrival: Ticks) {
 
   var advice = resource.release(start)
   while advice.ask_again_at is some(next) and next < arrival {
-    invariant resource.policy == old resource.policy and resource.costs == old resource.costs
     invariant resource.idle_since() == start and advice == resource.standing_advice()
     invariant resource.is_on_time_for(arrival)
     decreases arrival - (advice.ask_again_at else arrival).clamp(0, arrival)

@@ -21,12 +21,12 @@ pub fn Spell.extend(edit self, policy: Policy, length: Ticks) {
 
   on_time_until = (policy.next_step_at(@taken) else length).clamp(@length, length)
 
-  // The ticks that are on time keep pace with the planner, and a late one is no worse than ready.
   spec level = policy.level_after(@taken)
   spec rate = policy.levels[level].holding
   spec ready_rate = policy.levels[ready].holding
-  proof holds_for_no_more_than_ready(policy, @taken)
   proof least_cost_grows(policy.levels, on_time_until, length)
+
+  // The ticks that are on time cost no more than they add to the planner's bill.
   prove rate * (on_time_until - @length)
       <= least_cost(policy.levels, on_time_until) - least_cost(policy.levels, @length) by {
     if on_time_until > @length {
@@ -35,8 +35,15 @@ pub fn Spell.extend(edit self, policy: Policy, length: Ticks) {
     }
   }
 
-  prove rate * (length - on_time_until) <= ready_rate * (length - on_time_until)
-  prove rate * (length - @length) <= ready_rate * (length - @length)
+  // A late tick costs no more than a tick of staying ready.
+  prove rate * (length - on_time_until) <= ready_rate * (length - on_time_until) by {
+    holds_for_no_more_than_ready(policy, @taken)
+  }
+
+  // Nor does any other tick.
+  prove rate * (length - @length) <= ready_rate * (length - @length) by {
+    holds_for_no_more_than_ready(policy, @taken)
+  }
 
   @holding += i128(@level(policy).holding) * (length - @length)
   @late_ticks += length - on_time_until
@@ -61,7 +68,9 @@ pub fn Spell.restart(self, policy: Policy) -> Total {
   // The level was the cheapest for some spell that's at most one tick longer than this one.
   spec entered = shortest(policy.steps, @taken)
   prove is_cheapest(policy.levels, policy.level_after(@taken), u64(entered))
-  prove @level(policy).restart <= least_cost(policy.levels, entered)
+
+  // That spell's bill includes this restart, and one more tick adds at most a tick of staying
+  // ready.
   proof least_cost_grows(policy.levels, min(entered, @length), max(entered, @length))
 
   @level(policy).restart
