@@ -17,3 +17,14 @@
 3. While my resource is idle it only sleeps more deeply, and while it's in use it stays ready.
 4. If I wait until I'm told to ask again, I miss no step, and I'm not woken for nothing.
 5. The costs that I'm shown are exactly what I paid, however large the numbers are.
+
+## Other rules
+- A tie between levels goes to the one that's cheaper to restart, and then to the one listed first.
+  So a level that only ever ties goes unused, and a threshold that's a whole tick isn't moved.
+- A level that's cheapest only between two ticks goes unused.
+- `release` never steps down. If a step is due at once, it says to ask again at the same time.
+- `release` on an idle resource doesn't start the spell again. `arrive` on one that's in use costs
+  nothing, and arrivals aren't counted, so call `release` only when all the work is done.
+- A caller who asks late goes straight to the level that's due.
+- Time in use isn't in the costs, since the planner pays the same for it.
+- A step that would fall after the largest Int is reported as no step.
