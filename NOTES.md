@@ -22,7 +22,8 @@
 - A tie between levels goes to the one that's cheaper to restart, and then to the one listed first.
   So a level that only ever ties goes unused, and a threshold that's a whole tick isn't moved.
 - A level that's cheapest only between two ticks goes unused.
-- `release` never steps down. If a step is due at once, it says to ask again at the same time.
+- `release` never steps down. If a step is due at once or is overdue, it says to ask again at the
+  same time.
 - `release` on an idle resource doesn't start the spell again. `arrive` on one that's in use costs
   nothing, and arrivals aren't counted, so call `release` only when all the work is done.
 - A caller who asks late goes straight to the level that's due.

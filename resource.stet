@@ -59,13 +59,16 @@ pub fn Resource.level(self) -> Size {
 // Says that the work is done, which starts an idle spell unless one has already begun.
 //
 // This never steps down, so that another arrival in the same tick finds the resource ready. If a
-// step is due at once, the answer says to ask again at `now`.
+// step is due at once or is overdue, the answer says to ask again at `now`.
 pub fn Resource.release(edit self, now: Ticks) -> Advice fails TimeWentBackward {
   claim fails == (now < old @clock)
   claim if fails { self == old self } else { @clock == now and result == @standing_advice() }
   claim if succeeds { @idle_since() == ((old self).idle_since() else now) }
   claim @level() == (old self).level() and @costs == old @costs
   claim if succeeds { result.level == @level() }
+
+  // A caller who asks again when it's told to won't be refused.
+  claim if succeeds and result.ask_again_at is some(next) { next >= now }
 
   @set_clock(now)
   if @spell is none { @spell = Spell {} }
@@ -127,8 +130,11 @@ fn Resource.set_clock(edit self, now: Ticks) {
   @clock = now
 }
 
+// If a step is overdue, this says to ask at once. The time that it fell due would be refused.
 internal fn Resource.standing_advice(self) -> Advice {
-  Advice { level: @level(), ask_again_at: @next_step_at() }
+  claim if result.ask_again_at is some(next) { next >= @clock }
+
+  Advice { level: @level(), ask_again_at: @next_step_at().map(due => max(due, @clock)) }
 }
 
 // A step that falls after the largest time can never be due, so it counts as none.

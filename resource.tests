@@ -1,4 +1,5 @@
 import ./helpers { SmallLevels, levels_of, plain_level, plain_planner_cost, radio }
+import ./levels { Level }
 
 fn new_radio() -> Resource { Resource.new(Policy.new(radio())) }
 
@@ -37,6 +38,18 @@ test "a step that's due at once waits to be asked for" {
   var lamp = Resource.new(Policy.new(levels_of([(100, 0), (0, 1)])))
   expect lamp.release(7) == Advice { level: 0, ask_again_at: 7 }
   expect lamp.advise(7) == Advice { level: 1, ask_again_at: none }
+}
+
+test "releasing again when a step is due says to ask at once, and not in the past" {
+  var radio = new_radio()
+  _ = radio.release(0)
+  now = each(5, 6, 30)
+  expect radio.release(now) == Advice { level: 0, ask_again_at: now }
+  expect radio.advise(now).level == if now < 25 { 1 } else { 2 }
+
+  // The delay still counts from when the step first fell due.
+  _ = radio.arrive(40)
+  expect radio.costs.late_ticks == now - 5 + if now < 25 { 15 } else { 0 }
 }
 
 test "a step after the end of time is never due" {
@@ -98,6 +111,20 @@ test "the largest prices for the longest time are added up exactly" {
 type Call = release | advise | arrive | wait(Wait)
 type Wait = Int where 1 <= it <= 9
 
+// It's time to ask again at the first tick from now on that belongs in another level.
+fn plain_advice(levels: [Level], level: Int, idle_for: Int?, now: Int) -> Advice {
+  length = idle_for else return Advice { level, ask_again_at: none }
+
+  // No threshold is later than the largest restart cost, which is 60.
+  for wait in 0..=60 {
+    if plain_level(levels, length + wait) != level {
+      return Advice { level, ask_again_at: now + wait }
+    }
+  }
+
+  Advice { level, ask_again_at: none }
+}
+
 // The model keeps a meter running tick by tick, and knows nothing of thresholds.
 test "any calls, on time or not, agree with a meter" (small: SmallLevels, calls: List<Call>) {
   levels = small.list()
@@ -116,11 +143,11 @@ test "any calls, on time or not, agree with a meter" (small: SmallLevels, calls:
       }
       :release => {
         idle_for = idle_for else 0
-        expect resource.release(now).level == level
+        expect resource.release(now) == plain_advice(levels, level, idle_for, now)
       }
       :advise => {
         if idle_for is some(length) { level = plain_level(levels, length) }
-        expect resource.advise(now).level == level
+        expect resource.advise(now) == plain_advice(levels, level, idle_for, now)
       }
       :arrive => {
         expect resource.arrive(now) == level
