@@ -33,6 +33,7 @@ InvalidLevels is Shown {
 // The first level is the ready one. The others can be in any order.
 pub fn Policy.new(levels: [Level]) -> Policy fails InvalidLevels {
   claim fails == (levels.size == 0 or levels[0].restart != 0)
+  claim (fails :no_levels) == (levels.size == 0)
   claim if succeeds { result.levels == levels }
   claim terminates
 

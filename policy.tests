@@ -46,6 +46,16 @@ test "there has to be a ready level that restarts for free" {
   expect Policy.new(levels_of([(10, 1), (0, 0)])) fails :ready_level_not_free
 }
 
+fn refusal_of(pairs: [(Int, Int)]) -> Text? {
+  _ = Policy.new(levels_of(pairs)) catch refusal { return "{refusal}" }
+  none
+}
+
+test "a refusal says what's wrong with the levels" {
+  expect refusal_of([]) == "a policy needs at least one level"
+  expect refusal_of([(10, 1)]) == "the first level is the ready one, so its restart cost must be 0"
+}
+
 test "advice names a level and the time of the next step" {
   policy = Policy.new(radio())
   expect policy.advise(each(0, 4)) == Advice { level: 0, ask_again_at: 5 }

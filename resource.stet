@@ -62,6 +62,7 @@ pub fn Resource.level(self) -> Size {
 // step is due at once or is overdue, the answer says to ask again at `now`.
 pub fn Resource.release(edit self, now: Ticks) -> Advice fails TimeWentBackward {
   claim fails == (now < old @clock)
+  claim if fails TimeWentBackward(refusal) { refusal.now == now and refusal.latest == old @clock }
   claim if fails { self == old self } else { @clock == now and result == @standing_advice() }
   claim if succeeds { @idle_since() == ((old self).idle_since() else now) }
   claim @level() == (old self).level() and @costs == old @costs
@@ -82,6 +83,7 @@ pub fn Resource.release(edit self, now: Ticks) -> Advice fails TimeWentBackward 
 // If something arrives in this same tick, call `arrive` first.
 pub fn Resource.advise(edit self, now: Ticks) -> Advice fails TimeWentBackward {
   claim fails == (now < old @clock)
+  claim if fails TimeWentBackward(refusal) { refusal.now == now and refusal.latest == old @clock }
   claim if fails { self == old self } else { @clock == now and result == @standing_advice() }
   claim @idle_since() == (old self).idle_since() and @costs == old @costs
   claim if succeeds { result.level == @level() }
@@ -109,6 +111,7 @@ pub fn Resource.advise(edit self, now: Ticks) -> Advice fails TimeWentBackward {
 // restart from.
 pub fn Resource.arrive(edit self, now: Ticks) -> Size fails TimeWentBackward {
   claim fails == (now < old @clock)
+  claim if fails TimeWentBackward(refusal) { refusal.now == now and refusal.latest == old @clock }
   claim if fails { self == old self } else { @clock == now and @idle_since() is none }
   claim if succeeds { result == (old self).level() }
   claim if succeeds and (old self).idle_since() is some(since) {

@@ -69,6 +69,14 @@ test "a time that goes backward is refused, and changes nothing" {
   expect radio == before
 }
 
+test "a refused time is explained with the latest time first" {
+  var radio = new_radio()
+  _ = radio.release(10)
+  var message = ""
+  _ = radio.advise(7) catch refusal { message = "{refusal}" }
+  expect message == "the time went backward, from 10 to 7"
+}
+
 test "costs cover the spells that have ended, and not the time in use" {
   var radio = new_radio()
   _ = radio.release(100)
