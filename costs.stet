@@ -24,7 +24,11 @@ pub data Costs {
 
 // Returns all that was paid. It's at most twice `planner`, plus the ready level's holding cost for
 // each late tick and each early step.
-pub fn Costs.total(self) -> i128 { @holding + @restart }
+pub fn Costs.total(self) -> i128 {
+  claim result == @holding + @restart
+
+  @holding + @restart
+}
 
 // Adds a spell that an arrival has just ended.
 internal fn Costs.add(edit self, spell: Spell, policy: Policy) {

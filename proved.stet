@@ -13,7 +13,8 @@ pub data Visit { busy: Ticks, idle: Ticks }
 pub fn serve_on_time(policy: Policy, visits: [Visit]) -> Costs {
   proved require visits.sum(visit => visit.busy + visit.idle) <= Int.max_value()
   claim succeeds
-    and result.total() <= 2 * visits.sum(visit => least_cost(policy.levels, visit.idle))
+    and result.holding + result.restart
+      <= 2 * visits.sum(visit => least_cost(policy.levels, visit.idle))
   claim succeeds and result.late_ticks == 0 and result.early_steps == 0
   claim terminates
 

@@ -14,7 +14,7 @@ pub type Resource {
   spell: Spell?,
 }
   // The bound, however the resource is called. A caller who's on time pays at most double.
-  claim @costs.total()
+  claim @costs.holding + @costs.restart
     <= 2 * @costs.planner + @policy.levels[ready].holding * (@costs.late_ticks + @costs.early_steps)
 
   claim cannot_overflow(@costs) and @costs.idle_ticks + (@spell?.length else 0) <= @clock

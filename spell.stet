@@ -4,7 +4,7 @@
 import ./levels {
   Level, Ticks, cheapest_keeps_pace, is_cheapest, least_cost, least_cost_grows, ready,
 }
-import ./policy { Policy, holds_for_no_more_than_ready, shortest }
+import ./policy { Policy, holds_for_no_more_than_ready, level_reached, shortest }
 
 // A sum of costs. It's wide enough to hold the largest price for the longest time.
 pub type Total = i128 where 0 <= it < 1 << 126
@@ -61,6 +61,7 @@ pub fn Spell.step_down(edit self, policy: Policy) {
 // Returns the cost of restarting now.
 pub fn Spell.restart(self, policy: Policy) -> Total {
   proved require @follows(policy)
+  claim result == policy.levels[level_reached(policy.steps, @taken)].restart
   claim result
     <= least_cost(policy.levels, @length)
       + if @has_just_stepped(policy) { policy.levels[ready].holding } else { 0 }
