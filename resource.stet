@@ -2,7 +2,7 @@
 
 import ./costs { Costs, cannot_overflow }
 import ./levels { Ticks, least_cost, ready }
-import ./policy { Advice, Policy }
+import ./policy { Advice, Policy, is_deeper }
 import ./spell { Spell }
 
 // `clock` is the latest time that was given, and the spell runs up to it. There's no spell while
@@ -25,6 +25,14 @@ pub type Resource {
   claim every pub method {
     @holding_so_far()
       == (old self).holding_so_far() + (old self).idle_rate() * (@clock - old @clock)
+  }
+
+  // While it stays idle, it keeps its level or moves to a deeper one, whatever is called.
+  claim every pub method {
+    if (old self).idle_since() is not none and @idle_since() is not none {
+      @level() == (old self).level()
+        or is_deeper(@policy.levels[@level()], @policy.levels[(old self).level()])
+    }
   }
 
 // A call was given a time that's earlier than one the resource had already been given.
