@@ -170,3 +170,31 @@ pub proof fn holds_for_no_more_than_ready(policy: Policy, taken: Size) {
 
   claim policy.levels[level_reached(policy.steps, taken)].holding <= policy.levels[ready].holding
 }
+
+// Once it's entered, a level is the cheapest until the next step is due, and never again after
+// that.
+pub proof fn cheapest_until_next_step(policy: Policy, taken: Size, length: Int) {
+  require taken <= policy.steps.size and shortest(policy.steps, taken) <= length <= u64.max_value()
+
+  claim is_cheapest(policy.levels, level_reached(policy.steps, taken), length)
+    == (policy.steps.get(taken) is not some(next) or length <= next.after)
+
+  if policy.steps.get(taken) is some(next) and length > next.after {
+    prove is_cheapest(policy.levels, next.level, u64(next.after + 1))
+    deeper_stays_ahead(
+      policy.levels[next.level],
+      policy.levels[level_reached(policy.steps, taken)],
+      next.after + 1,
+      length,
+    )
+  } else {
+    prove is_cheapest(policy.levels, level_reached(policy.steps, taken), u64(length))
+  }
+}
+
+// Once a deeper level has caught up with another, it's cheaper for every longer spell.
+proof fn deeper_stays_ahead(level: Level, other: Level, shorter: Int, longer: Int) {
+  require is_deeper(level, other) and is_no_worse(level, other, shorter) and 0 < shorter <= longer
+
+  claim overtakes(level, other, longer)
+}

@@ -1,8 +1,8 @@
 // Follows one resource through its idle spells, on the caller's clock.
 
 import ./costs { Costs, cannot_overflow }
-import ./levels { Ticks, least_cost, ready }
-import ./policy { Advice, Policy, is_deeper }
+import ./levels { Ticks, is_cheapest, least_cost, ready }
+import ./policy { Advice, Policy, cheapest_until_next_step, is_deeper }
 import ./spell { Spell }
 
 // `clock` is the latest time that was given, and the spell runs up to it. There's no spell while
@@ -75,9 +75,7 @@ pub fn Resource.release(edit self, now: Ticks) -> Advice fails TimeWentBackward 
   claim if succeeds { @idle_since() == ((old self).idle_since() else now) }
   claim @level() == (old self).level() and @costs == old @costs
   claim if succeeds { result.level == @level() }
-
-  // A caller who asks again when it's told to won't be refused.
-  claim if succeeds and result.ask_again_at is some(next) { next >= now }
+  claim if succeeds { @is_time_to_ask(result.ask_again_at) }
 
   @set_clock(now)
   if @spell is none { @spell = Spell {} }
@@ -95,6 +93,7 @@ pub fn Resource.advise(edit self, now: Ticks) -> Advice fails TimeWentBackward {
   claim if fails { self == old self } else { @clock == now and result == @standing_advice() }
   claim @idle_since() == (old self).idle_since() and @costs == old @costs
   claim if succeeds { result.level == @level() }
+  claim if succeeds { @is_time_to_ask(result.ask_again_at) and not @is_due_at(now) }
   claim if succeeds and @idle_since() is none {
     result == Advice { level: ready, ask_again_at: none }
   }
@@ -143,7 +142,17 @@ fn Resource.set_clock(edit self, now: Ticks) {
 
 // If a step is overdue, this says to ask at once. The time that it fell due would be refused.
 internal fn Resource.standing_advice(self) -> Advice {
-  claim if result.ask_again_at is some(next) { next >= @clock }
+  claim @is_time_to_ask(result.ask_again_at)
+
+  prove every time: Ticks {
+    if time >= @clock {
+      @is_due_at(time) == (@next_step_at() is some(due) and time >= due)
+    }
+  } by {
+    if @spell is some(spell) and time >= @clock {
+      cheapest_until_next_step(@policy, spell.taken, spell.length + (time - @clock) + 1)
+    }
+  }
 
   Advice { level: @level(), ask_again_at: @next_step_at().map(due => max(due, @clock)) }
 }
@@ -153,6 +162,20 @@ fn Resource.next_step_at(self) -> Ticks? {
   spell = try @spell
   after = try @policy.next_step_at(spell.taken)
   try (@clock - spell.length).checked_add(after)
+}
+
+// The resource is idle, and its level wouldn't be the cheapest if the spell ended with this tick.
+pub spec fn Resource.is_due_at(self, time: Int) -> Bool {
+  @idle_since() is some(since) and not is_cheapest(@policy.levels, @level(), time - since + 1)
+}
+
+// A caller who waits until then won't be refused, misses no step, and isn't woken for nothing.
+pub spec fn Resource.is_time_to_ask(self, ask_again_at: Ticks?) -> Bool {
+  (ask_again_at is not some(next) or next >= @clock) and every time: Ticks {
+    if time >= @clock {
+      @is_due_at(time) == (ask_again_at is some(next) and time >= next)
+    }
+  }
 }
 
 // The holding cost of all the spells, including one that hasn't ended.
