@@ -3,7 +3,7 @@
 import ./costs { Costs, cannot_overflow }
 import ./levels { Ticks, is_cheapest, least_cost, ready }
 import ./policy { Advice, Policy, cheapest_until_next_step, is_deeper }
-import ./spell { Spell }
+import ./spell { Spell, is_too_deep, ticks_off_cheapest }
 
 // `clock` is the latest time that was given, and the spell runs up to it. There's no spell while
 // the resource is in use.
@@ -25,6 +25,11 @@ pub type Resource {
   claim every pub method {
     @holding_so_far()
       == (old self).holding_so_far() + (old self).idle_rate() * (@clock - old @clock)
+  }
+
+  // A tick is counted as late just if it was spent idle in a level that wasn't the cheapest.
+  claim every pub method {
+    @late_ticks_so_far() == (old self).late_ticks_so_far() + (old self).late_ticks_until(@clock)
   }
 
   // While it stays idle, it keeps its level or moves to a deeper one, whatever is called.
@@ -124,6 +129,11 @@ pub fn Resource.arrive(edit self, now: Ticks) -> Size fails TimeWentBackward {
   claim if succeeds and (old self).idle_since() is some(since) {
     @costs.planner == old @costs.planner + least_cost(@policy.levels, now - since)
       and @costs.restart == old @costs.restart + @policy.levels[result].restart
+      and @costs.spells == old @costs.spells + 1
+      and @costs.idle_ticks == old @costs.idle_ticks + (now - since)
+      and @costs.early_steps
+        == old @costs.early_steps
+          + if is_too_deep(@policy.levels, result, now - since) { 1 } else { 0 }
   } else {
     @costs == old @costs
   }
@@ -180,6 +190,17 @@ pub spec fn Resource.is_time_to_ask(self, ask_again_at: Ticks?) -> Bool {
 
 // The holding cost of all the spells, including one that hasn't ended.
 pub spec fn Resource.holding_so_far(self) -> Int { @costs.holding + (@spell?.holding else 0) }
+
+// The late ticks of all the spells, including one that hasn't ended.
+pub spec fn Resource.late_ticks_so_far(self) -> Int {
+  @costs.late_ticks + (@spell?.late_ticks else 0)
+}
+
+// The ticks that will be late if nothing is called before this time.
+spec fn Resource.late_ticks_until(self, time: Int) -> Int {
+  since = @idle_since() else return 0
+  ticks_off_cheapest(@policy.levels, @level(), @clock - since, time - since)
+}
 
 spec fn Resource.idle_rate(self) -> Int {
   if @spell is none { 0 } else { @policy.levels[@level()].holding }

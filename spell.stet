@@ -2,9 +2,12 @@
 // no more than the planner's bill, and neither does the restart.
 
 import ./levels {
-  Level, Ticks, cheapest_keeps_pace, is_cheapest, least_cost, least_cost_grows, ready,
+  Level, Ticks, cheapest_keeps_pace, is_cheapest, is_no_worse, least_cost, least_cost_grows, ready,
 }
-import ./policy { Policy, holds_for_no_more_than_ready, level_reached, shortest }
+import ./policy {
+  Policy, cheapest_until_next_step, holds_for_no_more_than_ready, is_deeper, level_reached,
+  shortest,
+}
 
 // A sum of costs. It's wide enough to hold the largest price for the longest time.
 pub type Total = i128 where 0 <= it < 1 << 126
@@ -18,6 +21,9 @@ pub fn Spell.extend(edit self, policy: Policy, length: Ticks) {
   proved require @follows(policy) and length >= @length
   claim @follows(policy) and @length == length and @taken == old @taken
   claim @holding == old @holding + @level(policy).holding * (length - old @length)
+  claim @late_ticks
+    == old @late_ticks
+      + ticks_off_cheapest(policy.levels, level_reached(policy.steps, @taken), old @length, length)
 
   on_time_until = (policy.next_step_at(@taken) else length).clamp(@length, length)
 
@@ -44,6 +50,8 @@ pub fn Spell.extend(edit self, policy: Policy, length: Ticks) {
   prove rate * (length - @length) <= ready_rate * (length - @length) by {
     holds_for_no_more_than_ready(policy, @taken)
   }
+
+  proof late_ticks_follow_next_step(policy, @taken, @length, length)
 
   @holding += i128(@level(policy).holding) * (length - @length)
   @late_ticks += length - on_time_until
@@ -80,6 +88,14 @@ pub fn Spell.restart(self, policy: Policy) -> Total {
 // Whether the latest step was due in this very tick. If the spell ends now, that step was early.
 pub fn Spell.has_just_stepped(self, policy: Policy) -> Bool {
   proved require @follows(policy)
+  claim result == is_too_deep(policy.levels, level_reached(policy.steps, @taken), @length)
+
+  spec level = level_reached(policy.steps, @taken)
+  spec entered = shortest(policy.steps, @taken)
+  proof cheapest_until_next_step(policy, @taken, entered)
+  prove if @taken > 0 and entered > @length { is_too_deep(policy.levels, level, @length) } by {
+    cheapest_until_next_step(policy, @taken - 1, @length)
+  }
 
   @taken > 0 and policy.steps[@taken - 1].after == @length
 }
@@ -99,4 +115,43 @@ pub spec fn Spell.follows(self, policy: Policy) -> Bool {
     and @late_ticks <= @length
     and @holding <= ready_holding * @length
     and @holding <= least_cost(policy.levels, @length) + ready_holding * @late_ticks
+}
+
+// These define a late tick and an early step by the levels' prices alone, and not by the steps.
+
+// Counts the ticks of a spell, in `from..to`, for which this level isn't the cheapest.
+pub spec fn ticks_off_cheapest(levels: [Level], index: Int, from: Int, to: Int) -> Int {
+  decreases to - from
+
+  if to <= from { return 0 }
+  ticks_off_cheapest(levels, index, from, to - 1)
+    + if is_cheapest(levels, index, to) { 0 } else { 1 }
+}
+
+// A spell of this length would have been better spent in a shallower level. One of no length
+// belongs in the ready level.
+pub spec fn is_too_deep(levels: [Level], index: Int, length: Int) -> Bool {
+  0 <= index < levels.size
+    and if length == 0 {
+      index != ready
+    } else {
+      any other in levels {
+        is_deeper(levels[index], other) and not is_no_worse(levels[index], other, length)
+      }
+    }
+}
+
+// The ticks for which a level isn't the cheapest are those from its next step on.
+proof fn late_ticks_follow_next_step(policy: Policy, taken: Size, from: Ticks, to: Ticks) {
+  require taken <= policy.steps.size and shortest(policy.steps, taken) <= from + 1 and from <= to
+
+  claim ticks_off_cheapest(policy.levels, level_reached(policy.steps, taken), from, to)
+    == if policy.steps.get(taken) is some(next) { max(to - max(next.after, from), 0) } else { 0 }
+
+  decreases to
+
+  if from < to {
+    late_ticks_follow_next_step(policy, taken, from, to - 1)
+    cheapest_until_next_step(policy, taken, to)
+  }
 }
