@@ -16,12 +16,19 @@ pub fn serve_on_time(policy: Policy, visits: [Visit]) -> Costs {
     and result.holding + result.restart
       <= 2 * visits.sum(visit => least_cost(policy.levels, visit.idle))
   claim succeeds and result.late_ticks == 0 and result.early_steps == 0
+
+  // Every visit is served in full, so the bound isn't met by leaving some out.
+  claim succeeds and result.spells == visits.size
+  claim succeeds and result.idle_ticks == visits.sum(visit => visit.idle)
+  claim succeeds and result.planner == visits.sum(visit => least_cost(policy.levels, visit.idle))
   claim terminates
 
   var resource = Resource.new(policy)
   for index, visit in visits {
     invariant resource.costs.planner
       == visits[..index].sum(done => least_cost(policy.levels, done.idle))
+    invariant resource.costs.spells == index
+    invariant resource.costs.idle_ticks == visits[..index].sum(done => done.idle)
 
     start = resource.clock + visit.busy
     idle_on_time(edit resource, start, start + visit.idle)
@@ -36,6 +43,8 @@ fn idle_on_time(edit resource: Resource, start: Ticks, arrival: Ticks) {
   claim succeeds
   claim resource.policy == old resource.policy and resource.idle_since() is none
   claim resource.clock == arrival
+  claim resource.costs.spells == old resource.costs.spells + 1
+  claim resource.costs.idle_ticks == old resource.costs.idle_ticks + (arrival - start)
   claim resource.costs.late_ticks == old resource.costs.late_ticks
   claim resource.costs.early_steps == old resource.costs.early_steps
   claim resource.costs.planner
