@@ -17,7 +17,7 @@ pub const ready = 0
 // that's cheaper to restart, and then to the one that's listed first.
 pub fn cheapest(levels: [Level], length: u64) -> Size {
   proved require levels.size > 0
-  claim is_cheapest(levels, result, length)
+  claim is_cheapest(levels, result, length) and is_listed_first(levels, result)
 
   var best: Size = 0
   for index, level in levels {
@@ -65,6 +65,11 @@ pub spec fn is_no_worse(level: Level, other: Level, length: Int) -> Bool {
 
 pub spec fn is_cheapest(levels: [Level], index: Int, length: Int) -> Bool {
   0 <= index < levels.size and every other in levels { is_no_worse(levels[index], other, length) }
+}
+
+// No level that's listed earlier has the same two prices.
+pub spec fn is_listed_first(levels: [Level], index: Int) -> Bool {
+  0 <= index < levels.size and every earlier in 0..index { levels[earlier] != levels[index] }
 }
 
 // A longer spell costs the planner more, but by no more than staying ready for the extra ticks.

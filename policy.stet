@@ -5,7 +5,9 @@
 // comes to no more than that bill. The restart is part of what the planner would pay in the last of
 // those levels, so it's no more than the bill either.
 
-import ./levels { Level, Ticks, cheapest, is_cheapest, is_no_worse, ready, spell_cost }
+import ./levels {
+  Level, Ticks, cheapest, is_cheapest, is_listed_first, is_no_worse, ready, spell_cost,
+}
 
 // Once a resource has been idle for `after` ticks, it moves to the level at position `level`.
 pub data Step { after: Ticks, level: Size }
@@ -15,6 +17,7 @@ pub type Policy { pub readonly levels: List<Level>, pub readonly steps: List<Ste
   claim @levels.size > 0 and @levels[ready].restart == 0
   claim descends(@levels, @steps)
   claim every taken in 0..=@steps.size { is_right_after(@levels, @steps, taken) }
+  claim every step in @steps { is_listed_first(@levels, step.level) }
 
 // The position of the level to occupy, and the time of the next step down, if there will be one.
 pub data Advice { level: Size, ask_again_at: Ticks? }
@@ -57,6 +60,7 @@ pub fn Policy.new(levels: [Level]) -> Policy fails InvalidLevels {
 // counted from the start of the spell.
 pub fn Policy.advise(self, idle_for: Ticks) -> Advice {
   claim is_cheapest(@levels, result.level, idle_for + 1)
+  claim is_listed_first(@levels, result.level)
   claim if result.ask_again_at is some(next) { next > idle_for }
 
   taken = @steps_due(idle_for)
@@ -93,6 +97,7 @@ fn next_step(levels: [Level], current: Size, since: u64) -> Step? {
   claim if result is some(step) {
     since <= step.after
       and is_cheapest(levels, step.level, step.after + 1)
+      and is_listed_first(levels, step.level)
       and is_deeper(levels[step.level], levels[current])
   }
 
