@@ -39,6 +39,7 @@ pub fn Policy.new(levels: [Level]) -> Policy fails InvalidLevels {
   claim (fails :no_levels) == (levels.size == 0)
   claim if succeeds { result.levels == levels }
   claim terminates
+  claim never panics
 
   if levels.is_empty() { fail :no_levels }
   if levels[ready].restart != 0 { fail :ready_level_not_free }
@@ -62,6 +63,7 @@ pub fn Policy.advise(self, idle_for: Ticks) -> Advice {
   claim is_cheapest(@levels, result.level, idle_for + 1)
   claim is_listed_first(@levels, result.level)
   claim if result.ask_again_at is some(next) { next > idle_for }
+  claim never panics
 
   taken = @steps_due(idle_for)
   Advice { level: @level_after(taken), ask_again_at: @next_step_at(taken) }

@@ -81,6 +81,7 @@ pub fn Resource.release(edit self, now: Ticks) -> Advice fails TimeWentBackward 
   claim @level() == (old self).level() and @costs == old @costs
   claim if succeeds { result.level == @level() }
   claim if succeeds { @is_time_to_ask(result.ask_again_at) }
+  claim never panics
 
   @set_clock(now)
   if @spell is none { @spell = Spell {} }
@@ -114,6 +115,8 @@ pub fn Resource.advise(edit self, now: Ticks) -> Advice fails TimeWentBackward {
       }
   }
 
+  claim never panics
+
   @set_clock(now)
   if edit @spell is some(spell) { spell.step_down(@policy) }
   @standing_advice()
@@ -137,6 +140,9 @@ pub fn Resource.arrive(edit self, now: Ticks) -> Size fails TimeWentBackward {
   } else {
     @costs == old @costs
   }
+
+  // The counts of spells and of early steps would overflow after 2^56 spells.
+  claim never panics except [Costs.add]
 
   @set_clock(now)
   level = @level()
