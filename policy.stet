@@ -187,15 +187,12 @@ pub proof fn cheapest_until_next_step(policy: Policy, taken: Size, length: Int) 
     == (policy.steps.get(taken) is not some(next) or length <= next.after)
 
   if policy.steps.get(taken) is some(next) and length > next.after {
-    prove is_cheapest(policy.levels, next.level, u64(next.after + 1))
     deeper_stays_ahead(
       policy.levels[next.level],
       policy.levels[level_reached(policy.steps, taken)],
       next.after + 1,
       length,
     )
-  } else {
-    prove is_cheapest(policy.levels, level_reached(policy.steps, taken), u64(length))
   }
 }
 

@@ -27,8 +27,6 @@ pub fn serve_on_time(policy: Policy, visits: [Visit]) -> Costs {
   for index, visit in visits {
     invariant resource.costs.planner
       == visits[..index].sum(done => least_cost(policy.levels, done.idle))
-    invariant resource.costs.spells == index
-    invariant resource.costs.idle_ticks == visits[..index].sum(done => done.idle)
 
     start = resource.clock + visit.busy
     idle_on_time(edit resource, start, start + visit.idle)

@@ -37,6 +37,8 @@ pub fn Spell.extend(edit self, policy: Policy, length: Ticks) {
       <= least_cost(policy.levels, on_time_until) - least_cost(policy.levels, @length) by {
     if on_time_until > @length {
       prove is_cheapest(policy.levels, level, u64(on_time_until))
+
+      // The level is still the cheapest at their end, so the planner's bill grew at least as fast.
       cheapest_keeps_pace(policy.levels, level, @length, on_time_until)
     }
   }
@@ -47,9 +49,7 @@ pub fn Spell.extend(edit self, policy: Policy, length: Ticks) {
   }
 
   // Nor does any other tick.
-  prove rate * (length - @length) <= ready_rate * (length - @length) by {
-    holds_for_no_more_than_ready(policy, @taken)
-  }
+  prove rate * (length - @length) <= ready_rate * (length - @length)
 
   proof late_ticks_follow_next_step(policy, @taken, @length, length)
 
@@ -90,6 +90,7 @@ pub fn Spell.has_just_stepped(self, policy: Policy) -> Bool {
   proved require @follows(policy)
   claim result == is_too_deep(policy.levels, level_reached(policy.steps, @taken), @length)
 
+  // The level before a step is the cheapest up to the step's own tick, and this one is after that.
   spec level = level_reached(policy.steps, @taken)
   spec entered = shortest(policy.steps, @taken)
   proof cheapest_until_next_step(policy, @taken, entered)
