@@ -15,12 +15,13 @@
 2. I'm told to occupy the level that would be cheapest if the idle spell ended with this tick, so a
    level that's never cheapest is never used.
 3. While my resource is idle it only sleeps more deeply, and while it's in use it stays ready.
-4. If I wait until I'm told to ask again, I miss no step, and I'm not woken for nothing.
+4. If I wait until I'm told to ask again, I miss no step, and I'm not woken for nothing. I'm never
+   told to ask at a time that has passed.
 5. The costs that I'm shown are exactly what I paid, however large the numbers are.
 
 ## Other rules
-- A tie between levels goes to the one that's cheaper to restart, and then to the one listed first.
-  So a level that only ever ties goes unused, and a threshold that's a whole tick isn't moved.
+- Since a tie goes to the level that's cheaper to restart, a level that only ever ties goes unused,
+  and a threshold that's a whole tick isn't moved.
 - A level that's cheapest only between two ticks goes unused.
 - `release` never steps down. If a step is due at once or is overdue, it says to ask again at the
   same time.

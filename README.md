@@ -54,24 +54,51 @@ their holding costs, rounded down.
 The bound assumes that stepping down is free, that any waiting is priced into `restart`, and that
 you **act on time**:
 - Call `advise` at `ask_again_at`. Each tick of delay is counted in `costs.late_ticks`.
-- If work arrives in that same tick, call `arrive` instead. If you'd already stepped down, that's
-  counted in `costs.early_steps`.
+- If work arrives in that same tick, call `arrive` instead. If you'd already taken a step that fell
+  due in that tick, it's counted in `costs.early_steps`.
 
 Each of those slips adds at most one tick of the ready level's holding cost to the bound, so early
 steps matter little if your ticks are short.
 
 ## What's proved
-- For any levels and any sequence of arrivals, a caller who acts on time pays at most twice what the
-  planner does (`serve_on_time` in proved.stet). The planner picks the best level for each spell,
-  and no plan that changes level during a spell is cheaper.
-- However a resource is called, `total() <= 2 * planner + ready holding * (late_ticks + early_steps)`.
-- The level that's advised is a cheapest one for a spell that ends with this tick.
-- While idle, a resource only moves to levels that are cheaper to hold. In use, it stays ready.
-- A policy's advice stays the same until it's time to ask again, and then the level changes.
-- Each idle tick and each restart is charged once, at the level that was occupied, and `planner` is
-  exact.
-- Levels are refused only as the table says, and a time only if it goes backward.
+These hold for any levels, prices and times.
 
-These are only tested, mostly against a model that goes tick by tick: the exact values of `spells`,
-`idle_ticks`, `late_ticks` and `early_steps`, and which of two identical levels is used. That a time
-or a price isn't negative is checked where you pass it in.
+**The bound**
+- Over any sequence of arrivals, a caller who acts on time pays at most twice what the planner does,
+  in holding and restarts together (`serve_on_time` in proved.stet).
+- However a resource is called,
+  `holding + restart <= 2 * planner + ready holding * (late_ticks + early_steps)`.
+- The planner picks the best level for each spell. No plan that changes level during a spell is
+  cheaper, even if stepping up costs only the difference between two restart costs.
+
+**The advice**
+- In an idle spell, `advise` names the level that would be cheapest if the spell ended with this
+  tick. A tie goes to the level that's cheaper to restart, and then to the one that's listed first.
+- Whatever calls an idle resource is given, it keeps its level or moves to one that's cheaper to
+  hold, until `arrive`. `release` never changes the level. In use, a resource stays ready.
+- `ask_again_at`, from `release` or `advise`, is the first tick from now on in which the level isn't
+  the cheapest. It's none if the resource is in use, or if no such tick fits in an Int. So it's
+  never in the past, you miss no step by waiting for it, and you aren't woken for nothing.
+
+**The costs**
+- Each idle tick and each restart is charged once, at the level that was occupied, and `total()` is
+  the sum of the two. `planner`, `spells` and `idle_ticks` are exact.
+- `late_ticks` counts exactly the idle ticks that were spent in a level that wasn't the cheapest.
+- `early_steps` counts exactly the arrivals that found the resource too deep: a shallower level
+  would have been better for that spell, or it had left the ready level in a spell of no length.
+
+**Refusals and panics**
+- Levels are refused only as the table says, and a time only if it goes backward. Each refusal has
+  the right case or the right two times, and a refused call changes nothing.
+- `Policy.new`, `release` and both kinds of `advise` never panic, and no cost overflows. `arrive`
+  would overflow its counts after 2^56 spells.
+
+### Where the proofs stop
+- They take it that you put the resource in the level that you're told, and report each release and
+  arrival when it happens. The package can't see the real resource.
+- They cover the spells that an arrival has ended, and not one that's still going on.
+- That a time or a price isn't negative is checked at run time, where you pass it in.
+- The wording of refusals, and the demo, are only tested. The running times above are only measured.
+
+The tests also compare the advice and all the costs with a model that goes tick by tick, for small
+prices and any order of calls.
