@@ -1,6 +1,6 @@
 // A hosting service retires a warm container between requests. A tick is a second, and costs are in
 // millionths of a dollar. A restart's cost includes what the request's wait is worth.
-import doze { Level, Policy, Resource, Ticks }
+import doze { Costs, Level, Policy, Resource, Ticks }
 
 table Container | holding: Int | restart: Int {
   warm          | 40           | 0
@@ -9,7 +9,6 @@ table Container | holding: Int | restart: Int {
   stopped       | 0            | 7000
 }
 
-const request_times: List<Ticks> = [12, 20, 95, 2000, 2032]
 const seconds_per_request = 2
 
 // Waits for a request. A real service would sleep until the next one or the time to ask again, and
@@ -27,7 +26,8 @@ fn idle_until(edit container: Resource, start: Ticks, request_time: Ticks) {
 
 fn log(now: Ticks, event: Str) { Console.print("{now.text().pad_start(5)}s  {event}") }
 
-fn main() {
+// Serves requests that arrive at these times, which are in order.
+fn serve(request_times: [Ticks]) -> Costs {
   levels = Container.all.map(state => Level { holding: state.holding, restart: state.restart })
   var container = Resource.new(Policy.new(levels)), free_at: Ticks = 0
   for request_time in request_times {
@@ -35,7 +35,11 @@ fn main() {
     free_at = request_time + seconds_per_request
   }
 
-  costs = container.costs
+  container.costs
+}
+
+fn main() {
+  costs = serve([12, 20, 95, 2000, 2032])
   Console.print("Paid {costs.total()}: {costs.holding} to hold and {costs.restart} to restart.")
   Console.print("A planner who knew every request would have paid {costs.planner}.")
 }

@@ -17,3 +17,14 @@ test "the container is paused and stopped, but never swapped" {
     "A planner who knew every request would have paid 10550.",
   ]
 }
+
+test "a request that comes while another is being served finds the container busy" {
+  var stdout = FakeStdout.new()
+  _ = with Console = edit stdout { serve([12, 13, 50]) }
+  expect stdout.out.utf8_lossy().lines() == [
+    "   12s  a request finds it warm",
+    "   13s  a request finds it busy",
+    "   46s  paused",
+    "   50s  a request finds it paused",
+  ]
+}
