@@ -26,7 +26,7 @@
 - `release` never steps down. If a step is due at once or is overdue, it says to ask again at the
   same time.
 - `release` on an idle resource doesn't start the spell again. `arrive` on one that's in use costs
-  nothing, and arrivals aren't counted, so call `release` only when all the work is done.
+  nothing.
 - A caller who asks late goes straight to the level that's due.
 - Time in use isn't in the costs, since the planner pays the same for it.
 - A step that would fall after the largest Int is reported as no step.

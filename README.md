@@ -37,7 +37,7 @@ make it whole. The package reads no clock. For ticks of a millisecond, pass it
 | `Policy.new(levels)` | Derives the thresholds, which are in `policy.steps`. It fails unless there's a first level that restarts for free. The others can be in any order. |
 | `policy.advise(idle_for)` | Gives the advice for a resource that has been idle that long, if you'd rather keep the state yourself. |
 | `Resource.new(policy)` | Follows one resource, which starts out ready and in use. |
-| `resource.release(now)` | Says that the work is done, and returns when to ask. |
+| `resource.release(now)` | Says that all the work is done, and returns when to ask. Arrivals aren't counted, so if jobs overlap, call it only after the last one. |
 | `resource.advise(now)` | Returns the level to occupy and when to ask again. Asking early does no harm. |
 | `resource.arrive(now)` | Says that there's work, and returns the level to restart from. |
 | `resource.costs` | Has the `holding` and `restart` costs of the idle spells that have ended, their `total()`, and what the `planner` would have paid. |

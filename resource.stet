@@ -69,7 +69,8 @@ pub fn Resource.level(self) -> Size {
   if @spell is some(spell) { @policy.level_after(spell.taken) } else { ready }
 }
 
-// Says that the work is done, which starts an idle spell unless one has already begun.
+// Says that all the work is done, which starts an idle spell unless one has already begun. Arrivals
+// aren't counted, so if jobs overlap, call this only after the last one.
 //
 // This never steps down, so that another arrival in the same tick finds the resource ready. If a
 // step is due at once or is overdue, the answer says to ask again at `now`.

@@ -26,13 +26,19 @@ fn idle_until(edit container: Resource, start: Ticks, request_time: Ticks) {
 
 fn log(now: Ticks, event: Str) { Console.print("{now.text().pad_start(5)}s  {event}") }
 
-// Serves requests that arrive at these times, which are in order.
+// Serves requests one at a time. Their times of arrival are in order.
 fn serve(request_times: [Ticks]) -> Costs {
   levels = Container.all.map(state => Level { holding: state.holding, restart: state.restart })
   var container = Resource.new(Policy.new(levels)), free_at: Ticks = 0
   for request_time in request_times {
-    idle_until(edit container, free_at, request_time)
-    free_at = request_time + seconds_per_request
+    // The container is only released once all its work is done.
+    if request_time < free_at {
+      log(request_time, "a request finds it busy")
+    } else {
+      idle_until(edit container, free_at, request_time)
+    }
+
+    free_at = max(free_at, request_time) + seconds_per_request
   }
 
   container.costs
