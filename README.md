@@ -90,14 +90,16 @@ These hold for any levels, prices and times.
 **Refusals and panics**
 - Levels are refused only as the table says, and a time only if it goes backward. Each refusal has
   the right case or the right two times, and a refused call changes nothing.
-- `Policy.new`, `release` and both kinds of `advise` never panic, and no cost overflows. `arrive`
-  would overflow its counts after 2^56 spells.
+- No call panics or hangs, and no cost overflows, in a run of up to 2^48 calls in any order
+  (`call_in_any_order` in proved.stet). After 2^56 spells, `arrive` would overflow its counts.
 
 ### Where the proofs stop
 - They take it that you put the resource in the level that you're told, and report each release and
   arrival when it happens. The package can't see the real resource.
 - They cover the spells that an arrival has ended, and not one that's still going on.
-- That a time or a price isn't negative is checked at run time, where you pass it in.
+- That a time or a price isn't negative is checked at run time, where you pass it in. A negative one
+  panics there, and isn't a refusal that you can catch. `Ticks.of(n)` and `Price.of(n)` return none
+  for one.
 - The wording of refusals, and the demo, are only tested. The running times above are only measured.
 
 The tests also compare the advice and all the costs with a model that goes tick by tick, for small

@@ -1,6 +1,6 @@
 // What a resource's idle spells have cost, beside what they would have cost the planner.
 
-import ./levels { Ticks, planner_cost }
+import ./levels { Ticks, least_cost, planner_cost }
 import ./policy { Policy }
 import ./spell { Spell, Total }
 
@@ -35,6 +35,9 @@ internal fn Costs.add(edit self, spell: Spell, policy: Policy) {
   proved require spell.follows(policy)
   proved require cannot_overflow(self) and @idle_ticks + spell.length <= Int.max_value()
   claim cannot_overflow(self)
+
+  // The planner could have stayed ready.
+  prove least_cost(policy.levels, spell.length) <= Int.max_value() * spell.length
 
   @spells += 1
   @idle_ticks += spell.length

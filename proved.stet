@@ -60,6 +60,33 @@ fn idle_on_time(edit resource: Resource, start: Ticks, arrival: Ticks) {
   _ = resource.arrive(arrival)
 }
 
+pub type Call = release(Ticks) | advise(Ticks) | arrive(Ticks)
+
+// Nothing that a user can call panics, with any levels and any calls in any order. A function's own
+// `never panics` would allow it a `require` that its callers can break, and this doesn't.
+pub fn call_in_any_order(levels: [Level], idle_for: Ticks, calls: [Call]) {
+  claim never panics
+  claim terminates
+
+  policy = Policy.new(levels) catch _ { return }
+  _ = policy.advise(idle_for)
+
+  var resource = Resource.new(policy)
+  for index, call in calls {
+    // This is why the counts can't overflow here. That would take 2^56 spells.
+    invariant resource.costs.spells <= index
+
+    // A refused call is followed by the next one, as a user's might be.
+    match call {
+      :release(now) => _ = resource.release(now) catch _ {}
+      :advise(now) => _ = resource.advise(now) catch _ {}
+      :arrive(now) => _ = resource.arrive(now) catch _ {}
+    }
+
+    _ = (resource.level(), resource.idle_since(), resource.costs.total())
+  }
+}
+
 // The longer a resource is idle, the more deeply it sleeps.
 pub proof fn only_sleeps_more_deeply(policy: Policy, earlier: Ticks, later: Ticks) {
   require earlier <= later

@@ -142,7 +142,8 @@ pub fn Resource.arrive(edit self, now: Ticks) -> Size fails TimeWentBackward {
     @costs == old @costs
   }
 
-  // The counts of spells and of early steps would overflow after 2^56 spells.
+  // The counts of spells and of early steps would overflow after 2^56 spells. proved.stet shows
+  // that `Costs.add` doesn't panic before then.
   claim never panics except [Costs.add]
 
   @set_clock(now)
