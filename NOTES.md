@@ -5,7 +5,9 @@
   and count that as part of "the caller acts on time". With whole ticks, no rounding keeps the bound
   in the other order. If holding costs 100 a tick and a restart costs 150, then stepping down at
   tick 0, 1 or 2 just ahead of an arrival costs 150, 250 or 350, where the planner pays 0, 100 or
-  150.
+  150. But a punctual caller on a real clock does meet that order, when work comes later in the tick
+  that its timer fired in. The bound holds in either order if no threshold has to be rounded. So the
+  alternative is to refuse all other prices, which would turn away most real ones.
 - **Does a spell that never ends count?** We say no. A planner who knew that nobody would ever come
   would sleep at once and never restart, and no policy can stay within twice that. Costs cover the
   idle spells that an arrival has ended.

@@ -57,8 +57,12 @@ you **act on time**:
 - If work arrives in that same tick, call `arrive` instead. If you'd already taken a step that fell
   due in that tick, it's counted in `costs.early_steps`.
 
-Each of those slips adds at most one tick of the ready level's holding cost to the bound, so early
-steps matter little if your ticks are short.
+Each of those slips adds at most one tick of the ready level's holding cost to the bound.
+
+On a real clock you can't always avoid an early step, since a timer fires as its tick begins and work
+may come later in that tick. That matters little if a tick of staying ready costs far less than any
+restart. If it costs more, you can pay many times what the planner does, so use shorter ticks. Early
+steps add nothing to the bound if no threshold in `policy.steps` had to be rounded, as in the example.
 
 ## What's proved
 These hold for any levels, prices and times.
@@ -68,6 +72,7 @@ These hold for any levels, prices and times.
   in holding and restarts together (`serve_on_time` in proved.stet).
 - However a resource is called,
   `holding + restart <= 2 * planner + ready holding * (late_ticks + early_steps)`.
+- If no threshold had to be rounded, that holds without `early_steps`.
 - The planner picks the best level for each spell. No plan that changes level during a spell is
   cheaper, even if stepping up costs only the difference between two restart costs.
 
@@ -96,6 +101,7 @@ These hold for any levels, prices and times.
 ### Where the proofs stop
 - They take it that you put the resource in the level that you're told, and report each release and
   arrival when it happens. The package can't see the real resource.
+- They count whole ticks, and don't see where in a tick something happened.
 - They cover the spells that an arrival has ended, and not one that's still going on.
 - That a time or a price isn't negative is checked at run time, where you pass it in. A negative one
   panics there, and isn't a refusal that you can catch. `Ticks.of(n)` and `Price.of(n)` return none

@@ -172,6 +172,15 @@ pub spec fn descends(levels: [Level], steps: [Step]) -> Bool {
   }
 }
 
+// No threshold was rounded: at each step, the level that's left costs the same as the one that's
+// entered.
+pub spec fn has_whole_thresholds(policy: Policy) -> Bool {
+  every taken, step in policy.steps {
+    spell_cost(policy.levels[level_reached(policy.steps, taken)], step.after)
+      == spell_cost(policy.levels[step.level], step.after)
+  }
+}
+
 pub proof fn holds_for_no_more_than_ready(policy: Policy, taken: Size) {
   require taken <= policy.steps.size
 

@@ -2,7 +2,7 @@
 
 import ./costs { Costs, cannot_overflow }
 import ./levels { Ticks, is_cheapest, least_cost, ready }
-import ./policy { Advice, Policy, cheapest_until_next_step, is_deeper }
+import ./policy { Advice, Policy, cheapest_until_next_step, has_whole_thresholds, is_deeper }
 import ./spell { Spell, is_too_deep, ticks_off_cheapest }
 
 // `clock` is the latest time that was given, and the spell runs up to it. There's no spell while
@@ -16,6 +16,13 @@ pub type Resource {
   // The bound, however the resource is called. A caller who's on time pays at most double.
   claim @costs.holding + @costs.restart
     <= 2 * @costs.planner + @policy.levels[ready].holding * (@costs.late_ticks + @costs.early_steps)
+
+  // If no threshold was rounded, it doesn't matter whether a step or an arrival comes first in a
+  // tick.
+  claim if has_whole_thresholds(@policy) {
+    @costs.holding + @costs.restart
+      <= 2 * @costs.planner + @policy.levels[ready].holding * @costs.late_ticks
+  }
 
   claim cannot_overflow(@costs) and @costs.idle_ticks + (@spell?.length else 0) <= @clock
   claim if @spell is some(spell) { spell.follows(@policy) }

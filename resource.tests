@@ -105,6 +105,27 @@ test "a step just ahead of an arrival in the same tick is charged, and counted a
   expect lamp.costs.total() == 250 and lamp.costs.planner == 100 and lamp.costs.early_steps == 1
 }
 
+// On a real clock, a timer fires as its tick begins, and work may arrive later in that tick.
+fn costs_if_timer_comes_first(levels: [Level], length: Int) -> Costs {
+  var resource = Resource.new(Policy.new(levels))
+  var advice = resource.release(0)
+  while advice.ask_again_at is some(next) and next <= length { advice = resource.advise(next) }
+  _ = resource.arrive(length)
+  resource.costs
+}
+
+test "with whole thresholds, a step just ahead of an arrival keeps the bound" {
+  length = each(0..30)
+  costs = costs_if_timer_comes_first(radio(), length)
+  expect costs.early_steps == if length is 5 | 25 { 1 } else { 0 }
+  expect costs.total() <= 2 * costs.planner
+}
+
+test "if a restart costs less than a tick of holding, a timer that comes first has no bound" {
+  costs = costs_if_timer_comes_first(levels_of([(100, 0), (0, 99)]), 0)
+  expect costs == Costs { spells: 1, restart: 99, planner: 0, early_steps: 1 }
+}
+
 test "the largest prices for the longest time are added up exactly" {
   most = Int.max_value()
   var furnace = Resource.new(Policy.new(levels_of([(most, 0), (most - 1, most - 1)])))

@@ -5,8 +5,8 @@ import ./levels {
   Level, Ticks, cheapest_keeps_pace, is_cheapest, is_no_worse, least_cost, least_cost_grows, ready,
 }
 import ./policy {
-  Policy, cheapest_until_next_step, holds_for_no_more_than_ready, is_deeper, level_reached,
-  shortest,
+  Policy, cheapest_until_next_step, has_whole_thresholds, holds_for_no_more_than_ready, is_deeper,
+  level_reached, shortest,
 }
 
 // A sum of costs. It's wide enough to hold the largest price for the longest time.
@@ -73,6 +73,7 @@ pub fn Spell.restart(self, policy: Policy) -> Total {
   claim result
     <= least_cost(policy.levels, @length)
       + if @has_just_stepped(policy) { policy.levels[ready].holding } else { 0 }
+  claim if has_whole_thresholds(policy) { result <= least_cost(policy.levels, @length) }
 
   // The level was the cheapest for some spell that's at most one tick longer than this one.
   spec entered = shortest(policy.steps, @taken)
@@ -81,6 +82,13 @@ pub fn Spell.restart(self, policy: Policy) -> Total {
   // That spell's bill includes this restart, and one more tick adds at most a tick of staying
   // ready.
   proof least_cost_grows(policy.levels, min(entered, @length), max(entered, @length))
+
+  // At a whole threshold it ties with the level before it, which is the cheapest for this spell.
+  prove if entered > @length {
+    is_cheapest(policy.levels, level_reached(policy.steps, @taken - 1), @length)
+  } by {
+    cheapest_until_next_step(policy, @taken - 1, @length)
+  }
 
   @level(policy).restart
 }
