@@ -73,18 +73,30 @@ pub fn call_in_any_order(levels: [Level], idle_for: Ticks, calls: [Call]) {
 
   var resource = Resource.new(policy)
   for index, call in calls {
-    // This is why the counts can't overflow here. That would take 2^56 spells.
     invariant resource.costs.spells <= index
 
-    // A refused call is followed by the next one, as a user's might be.
-    match call {
-      :release(now) => _ = resource.release(now) catch _ {}
-      :advise(now) => _ = resource.advise(now) catch _ {}
-      :arrive(now) => _ = resource.arrive(now) catch _ {}
-    }
-
-    _ = (resource.level(), resource.idle_since(), resource.costs.total())
+    make_call(edit resource, call)
+    read_all(resource)
   }
+}
+
+// A refusal is dropped, so that the calls after one are covered too.
+fn make_call(edit resource: Resource, call: Call) {
+  proved require resource.costs.spells < Size.largest()
+  claim resource.costs.spells <= old resource.costs.spells + 1
+  claim never panics
+
+  match call {
+    :release(now) => _ = resource.release(now) catch _ {}
+    :advise(now) => _ = resource.advise(now) catch _ {}
+    :arrive(now) => _ = resource.arrive(now) catch _ {}
+  }
+}
+
+fn read_all(resource: Resource) {
+  claim never panics
+
+  _ = (resource.level(), resource.idle_since(), resource.costs.total())
 }
 
 // The longer a resource is idle, the more deeply it sleeps.
