@@ -10,7 +10,8 @@
   alternative is to refuse all other prices, which would turn away most real ones.
 - **Does a spell that never ends count?** We say no. A planner who knew that nobody would ever come
   would sleep at once and never restart, and no policy can stay within twice that. Costs cover the
-  idle spells that an arrival has ended.
+  idle spells that an arrival has ended, so a resource that's retired for good never shows what its
+  last spell cost. The alternative is to report that spell's holding cost so far, outside the bound.
 
 ## Rules that must always hold
 1. If I act on time, I never pay more than twice what a planner who knew every arrival would.
@@ -19,11 +20,12 @@
 3. While my resource is idle it only sleeps more deeply, and while it's in use it stays ready.
 4. If I wait until I'm told to ask again, I miss no step, and I'm not woken for nothing. I'm never
    told to ask at a time that has passed.
-5. The costs that I'm shown are exactly what I paid, however large the numbers are.
+5. The costs that I'm shown are exactly what I paid for the spells that have ended, however large
+   the numbers are.
 
 ## Other rules
-- Since a tie goes to the level that's cheaper to restart, a level that only ever ties goes unused,
-  and a threshold that's a whole tick isn't moved.
+- Since a tie goes to the level that's cheaper to restart, a threshold that's a whole tick isn't
+  moved. A level that only ever ties is used just if it wins one of those ties.
 - A level that's cheapest only between two ticks goes unused.
 - `release` never steps down. If a step is due at once or is overdue, it says to ask again at the
   same time.

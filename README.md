@@ -35,12 +35,12 @@ make it whole. The package reads no clock. For ticks of a millisecond, pass it
 | Call | What it does |
 |-|-|
 | `Policy.new(levels)` | Derives the thresholds, which are in `policy.steps`. It fails unless there's a first level that restarts for free. The others can be in any order. |
-| `policy.advise(idle_for)` | Gives the advice for a resource that has been idle that long, if you'd rather keep the state yourself. |
+| `policy.advise(idle_for)` | Gives the advice for a resource that has been idle that long, if you'd rather keep the state yourself. Its `ask_again_at` is counted from the start of the spell too. It takes a step that's due at once, even when `idle_for` is 0, so see to any work first. |
 | `Resource.new(policy)` | Follows one resource, which starts out ready and in use. |
 | `resource.release(now)` | Says that all the work is done, and returns when to ask. Arrivals aren't counted, so if jobs overlap, call it only after the last one. |
 | `resource.advise(now)` | Returns the level to occupy and when to ask again. Asking early does no harm. |
 | `resource.arrive(now)` | Says that there's work, and returns the level to restart from. |
-| `resource.costs` | Has the `holding` and `restart` costs of the idle spells that have ended, their `total()`, and what the `planner` would have paid. |
+| `resource.costs` | Has the `holding` and `restart` costs of the idle spells that have ended, their `total()`, and what the `planner` would have paid. A spell adds nothing to them until `arrive` ends it, however long it lasts. |
 
 A level is named by its position in your list. A call whose time goes backward fails, and changes
 nothing. `Policy.new` takes time in proportion to the levels times the steps, which is about 5 ms

@@ -59,6 +59,9 @@ pub fn Policy.new(levels: [Level]) -> Policy fails InvalidLevels {
 
 // Says what to do once a resource has been idle for this long. The time in the answer is also
 // counted from the start of the spell.
+//
+// This takes a step that's due in this very tick, even at 0, so see to any work that has come
+// first.
 pub fn Policy.advise(self, idle_for: Ticks) -> Advice {
   claim is_cheapest(@levels, result.level, idle_for + 1)
   claim is_listed_first(@levels, result.level)

@@ -31,6 +31,11 @@ test "a level that's never cheapest is left out" {
   expect steps_of([(10, 0), (5, 51), (0, 105)]) == [(10, 2)]
 }
 
+test "a level that only ties is used if it's the cheaper one to restart" {
+  // At 11 ticks, both sleep levels cost 106.
+  expect steps_of([(10, 0), (5, 51), (0, 106)]) == [(10, 1), (11, 2)]
+}
+
 test "a level that's free to restart is entered at once" {
   expect steps_of([(10, 0), (3, 0), (0, 9)]) == [(0, 1), (3, 2)]
 }
