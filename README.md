@@ -59,10 +59,11 @@ you **act on time**:
 
 Each of those slips adds at most one tick of the ready level's holding cost to the bound.
 
-On a real clock you can't always avoid an early step, since a timer fires as its tick begins and work
-may come later in that tick. That matters little if a tick of staying ready costs far less than any
-restart. If it costs more, you can pay many times what the planner does, so use shorter ticks. Early
-steps add nothing to the bound if no threshold in `policy.steps` had to be rounded, as in the example.
+On a real clock you can't always avoid an early step, since a timer fires as its tick begins and
+work may come later in that tick. That matters little if a tick of staying ready costs far less than
+any restart. If it costs more, you can pay many times what the planner does, so use shorter ticks.
+Early steps add nothing to the bound if no threshold in `policy.steps` had to be rounded, as in the
+example.
 
 ## What's proved
 These hold for any levels, prices and times.

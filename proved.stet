@@ -73,6 +73,7 @@ pub fn call_in_any_order(levels: [Level], idle_for: Ticks, calls: [Call]) {
 
   var resource = Resource.new(policy)
   for index, call in calls {
+    // A list is too short to overflow the count of spells.
     invariant resource.costs.spells <= index
 
     make_call(edit resource, call)

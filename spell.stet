@@ -36,8 +36,6 @@ pub fn Spell.extend(edit self, policy: Policy, length: Ticks) {
   prove rate * (on_time_until - @length)
       <= least_cost(policy.levels, on_time_until) - least_cost(policy.levels, @length) by {
     if on_time_until > @length {
-      prove is_cheapest(policy.levels, level, u64(on_time_until))
-
       // The level is still the cheapest at their end, so the planner's bill grew at least as fast.
       cheapest_keeps_pace(policy.levels, level, @length, on_time_until)
     }
@@ -86,8 +84,6 @@ pub fn Spell.restart(self, policy: Policy) -> Total {
   // At a whole threshold it ties with the level before it, which is the cheapest for this spell.
   prove if entered > @length {
     is_cheapest(policy.levels, level_reached(policy.steps, @taken - 1), @length)
-  } by {
-    cheapest_until_next_step(policy, @taken - 1, @length)
   }
 
   @level(policy).restart
