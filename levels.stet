@@ -30,7 +30,7 @@ pub fn cheapest(levels: [Level], length: u64) -> Size {
 fn rank(level: Level, length: u64) -> (i128, Price) { (level.cost(length), level.restart) }
 
 // Returns the cost of spending a whole spell in this level, and then restarting.
-fn Level.cost(self, length: u64) -> i128 {
+internal fn Level.cost(self, length: u64) -> i128 {
   claim result == spell_cost(self, length)
 
   i128(@holding) * length + @restart

@@ -6,7 +6,7 @@
 // those levels, so it's no more than the bill either.
 
 import ./levels {
-  Level, Ticks, cheapest, is_cheapest, is_listed_first, is_no_worse, ready, spell_cost,
+  Level, Ticks, cheapest, is_cheapest, is_listed_first, is_no_worse, least_cost, ready, spell_cost,
 }
 
 // Once a resource has been idle for `after` ticks, it moves to the level at position `level`.
@@ -88,6 +88,14 @@ internal fn Policy.level_after(self, taken: Size) -> Size {
 }
 
 internal fn Policy.next_step_at(self, taken: Size) -> Ticks? { @steps.get(taken)?.after }
+
+// Returns what a spell costs the planner, by a binary search of the steps.
+internal fn Policy.planner_cost(self, length: u64) -> i128 {
+  claim result == least_cost(@levels, length)
+
+  taken = @steps.partition_point(step => step.after < length)
+  @levels[@level_after(taken)].cost(length)
+}
 
 // Returns the step that leaves the current level, which is the cheapest for a spell of `since`
 // ticks. Returns none if it's the cheapest for all longer spells too.

@@ -1,4 +1,4 @@
-import ./helpers { SmallLevels, levels_of, plain_level, radio }
+import ./helpers { Modest, SmallLevels, levels_of, plain_level, plain_planner_cost, radio }
 
 fn steps_of(pairs: [(Int, Int)]) -> List<(Int, Int)> {
   Policy.new(levels_of(pairs)).steps.map(step => (Int(step.after), Int(step.level)))
@@ -79,4 +79,9 @@ test "advice agrees with trying every level at every tick" (small: SmallLevels) 
     expect advice.level == level
     expect advice.ask_again_at == expected[tick..].find_where(it => it != level).map(n => tick + n)
   }
+}
+
+test "the steps give the planner's cost" (small: SmallLevels, length: Modest) {
+  levels = small.list()
+  expect Policy.new(levels).planner_cost(u64(length)) == plain_planner_cost(levels, length)
 }
