@@ -18,7 +18,8 @@ pub data Costs {
   // The ticks that passed after it was time to ask again, before the caller did.
   late_ticks: Ticks = 0,
 
-  // The arrivals that were reported after a step down that was due in the same tick.
+  // The arrivals that found the resource deeper than the planner's level, in the very tick that it
+  // stepped.
   early_steps: Size = 0,
 }
 
@@ -45,7 +46,7 @@ internal fn Costs.add(edit self, spell: Spell, policy: Policy) {
   @restart += spell.restart(policy)
   @planner += planner_cost(policy.levels, spell.length)
   @late_ticks += spell.late_ticks
-  if spell.has_just_stepped(policy) { @early_steps += 1 }
+  if spell.would_end_early(policy) { @early_steps += 1 }
 }
 
 // Each total is limited by a time or a count, which keeps it inside its type.

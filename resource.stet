@@ -179,13 +179,13 @@ internal fn Resource.standing_advice(self) -> Advice {
     }
   }
 
-  Advice { level: @level(), ask_again_at: @next_step_at().map(due => max(due, @clock)) }
+  Advice { level: @level(), ask_again_at: @next_step_at() }
 }
 
 // A step that falls after the largest time can never be due, so it counts as none.
 fn Resource.next_step_at(self) -> Ticks? {
   spell = try @spell
-  after = try @policy.next_step_at(spell.taken)
+  after = try spell.next_step_at(@policy)
   try (@clock - spell.length).checked_add(after)
 }
 

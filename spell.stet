@@ -1,20 +1,39 @@
 // One idle spell, and what it has cost so far. The factor of two comes from here: the holding costs
-// no more than the planner's bill, and neither does the restart.
+// no more than the planner's bill, and neither does the restart. A forecast can bring a step
+// forward, to where its restart is more than that bill, but only if the bound has room for it.
 
 import ./levels {
   Level, Ticks, cheapest_keeps_pace, is_cheapest, is_no_worse, least_cost, least_cost_grows, ready,
 }
 import ./policy {
-  Policy, cheapest_until_next_step, has_whole_thresholds, holds_for_no_more_than_ready, is_deeper,
-  level_reached, shortest,
+  Policy, Step, cheapest_until_next_step, has_whole_thresholds, holds_for_no_more_than_ready,
+  is_deeper, level_reached, shortest,
 }
 
 // A sum of costs. It's wide enough to hold the largest price for the longest time.
 pub type Total = i128 where 0 <= it < 1 << 126
 
-// `taken` counts the policy's steps that have been taken, and `late_ticks` counts the ticks that
-// passed while another was due.
-pub data Spell { length: Ticks = 0, taken: Size = 0, holding: Total = 0, late_ticks: Ticks = 0 }
+// This pays for any level's restart and a tick of its holding, so saving more would change nothing.
+pub const ample_savings: i128 = 1 << 64
+
+// How far the earlier spells' costs are below the bound, up to what's ample.
+pub type Savings = i128 where 0 <= it <= ample_savings
+
+pub data Spell {
+  length: Ticks = 0,
+  holding: Total = 0,
+
+  // How many of the policy's steps have been taken, and whether any was taken in this very tick.
+  taken: Size = 0,
+  has_just_stepped: Bool = false,
+
+  // The ticks that passed while a step was due.
+  late_ticks: Ticks = 0,
+
+  // The steps that fall before this length lead to the goal, so 0 asks for nothing.
+  expected_length: Ticks = 0,
+  savings: Savings = 0,
+}
 
 // Charges for the ticks that bring the spell to this length, which were spent in its current level.
 pub fn Spell.extend(edit self, policy: Policy, length: Ticks) {
@@ -25,7 +44,7 @@ pub fn Spell.extend(edit self, policy: Policy, length: Ticks) {
     == old @late_ticks
       + ticks_off_cheapest(policy.levels, level_reached(policy.steps, @taken), old @length, length)
 
-  on_time_until = (policy.next_step_at(@taken) else length).clamp(@length, length)
+  on_time_until = min(@next_step_at(policy) else length, length)
 
   spec level = policy.level_after(@taken)
   spec rate = policy.levels[level].holding
@@ -53,15 +72,51 @@ pub fn Spell.extend(edit self, policy: Policy, length: Ticks) {
 
   @holding += i128(@level(policy).holding) * (length - @length)
   @late_ticks += length - on_time_until
+  if length > @length { @has_just_stepped = false }
   @length = length
 }
 
 // Takes the steps that are due.
 pub fn Spell.step_down(edit self, policy: Policy) {
   proved require @follows(policy)
-  claim @follows(policy) and self == Spell { ..old self, taken: policy.steps_due(@length) }
+  claim @follows(policy)
 
-  @taken = policy.steps_due(@length)
+  var taken = max(@taken, policy.steps_due(@length))
+  if @expected_length > @length {
+    taken += policy.steps[taken..].partition_point(step => @can_take_early(policy, step, @length))
+  }
+
+  if taken > @taken { @has_just_stepped = true }
+  @taken = taken
+}
+
+// Returns the first length, from this one on, at which a step will be due.
+pub fn Spell.next_step_at(self, policy: Policy) -> Ticks? {
+  proved require @follows(policy)
+
+  next = try policy.steps.get(@taken)
+  usual_wait = max(next.after - @length, 0)
+  if next.after >= @expected_length { return @length + usual_wait }
+
+  // Once a step is affordable it stays so, until it's due anyway.
+  @length + usual_wait.partition_point(wait => not @can_take_early(policy, next, @length + wait))
+}
+
+// Whether a step leads no deeper than the goal, and will be affordable once the spell has reached
+// this length in its current level.
+fn Spell.can_take_early(self, policy: Policy, step: Step, length: Ticks) -> Bool {
+  proved require @follows(policy) and step.level < policy.levels.size and length >= @length
+
+  if step.after >= @expected_length { return false }
+
+  level = policy.levels[step.level]
+  per_slip = i128(policy.levels[ready].holding)
+  room = @savings + per_slip * @late_ticks
+  paid = @holding + i128(@level(policy).holding) * (length - @length) + level.restart
+
+  // Work could come later in this tick, which would make the step early, or at the next tick.
+  paid - 2 * policy.planner_cost(u64(length)) <= room + per_slip
+    and paid + level.holding - 2 * policy.planner_cost(u64(length) + 1) <= room
 }
 
 // Returns the cost of restarting now.
@@ -70,7 +125,7 @@ pub fn Spell.restart(self, policy: Policy) -> Total {
   claim result == policy.levels[level_reached(policy.steps, @taken)].restart
   claim result
     <= least_cost(policy.levels, @length)
-      + if @has_just_stepped(policy) { policy.levels[ready].holding } else { 0 }
+      + if @would_end_early(policy) { policy.levels[ready].holding } else { 0 }
   claim if has_whole_thresholds(policy) { result <= least_cost(policy.levels, @length) }
 
   // The level was the cheapest for some spell that's at most one tick longer than this one.
@@ -89,10 +144,13 @@ pub fn Spell.restart(self, policy: Policy) -> Total {
   @level(policy).restart
 }
 
-// Whether the latest step was due in this very tick. If the spell ends now, that step was early.
-pub fn Spell.has_just_stepped(self, policy: Policy) -> Bool {
+// Whether an arrival now would count as an early step: the spell has just stepped, to a level
+// that's deeper than the planner's.
+pub fn Spell.would_end_early(self, policy: Policy) -> Bool {
   proved require @follows(policy)
-  claim result == is_too_deep(policy.levels, level_reached(policy.steps, @taken), @length)
+  claim result
+    == (@has_just_stepped
+      and is_too_deep(policy.levels, level_reached(policy.steps, @taken), @length))
 
   // The level before a step is the cheapest up to the step's own tick, and this one is after that.
   spec level = level_reached(policy.steps, @taken)
@@ -102,7 +160,7 @@ pub fn Spell.has_just_stepped(self, policy: Policy) -> Bool {
     cheapest_until_next_step(policy, @taken - 1, @length)
   }
 
-  @taken > 0 and policy.steps[@taken - 1].after == @length
+  @has_just_stepped and @taken > 0 and policy.steps[@taken - 1].after >= @length
 }
 
 pub fn Spell.level(self, policy: Policy) -> Level {
