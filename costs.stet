@@ -1,8 +1,8 @@
 // What a resource's idle spells have cost, beside what they would have cost the planner.
 
-import ./levels { Ticks, least_cost, planner_cost }
+import ./levels { Ticks, least_cost, planner_cost, ready }
 import ./policy { Policy }
-import ./spell { Spell, Total }
+import ./spell { Savings, Spell, Total, ample_savings }
 
 // The totals over the spells that an arrival has ended. Time in use isn't counted, since it costs
 // the planner just as much.
@@ -29,6 +29,14 @@ pub fn Costs.total(self) -> i128 {
   claim result == @holding + @restart
 
   @holding + @restart
+}
+
+// Returns how far these costs are below the bound, up to what's ample. The whole amount may not fit
+// in an i128.
+internal fn Costs.savings(self, policy: Policy) -> Savings {
+  slip_allowance = i128(policy.levels[ready].holding) * (i128(@late_ticks) + @early_steps)
+  over_double = @total() - 2 * @planner
+  min(slip_allowance, ample_savings + over_double) - over_double
 }
 
 // Adds a spell that an arrival has just ended.

@@ -41,3 +41,6 @@ pub fn plain_planner_cost(levels: [Level], length: Int) -> Int {
 
   remaining[0]
 }
+
+// Its threshold is exactly 100.
+pub fn switch() -> List<Level> { levels_of([(1, 0), (0, 100)]) }

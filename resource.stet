@@ -6,12 +6,13 @@ import ./policy { Advice, Policy, cheapest_until_next_step, has_whole_thresholds
 import ./spell { Spell, is_too_deep, ticks_off_cheapest }
 
 // `clock` is the latest time that was given, and the spell runs up to it. There's no spell while
-// the resource is in use.
+// the resource is in use, and `expected_at` then holds any forecast for the coming one.
 pub type Resource {
   pub readonly policy: Policy,
   pub readonly clock: Ticks,
   pub readonly costs: Costs,
   spell: Spell?,
+  expected_at: Ticks?,
 }
   // The bound, however the resource is called. A caller who's on time pays at most double.
   claim @costs.holding + @costs.restart
@@ -59,7 +60,7 @@ pub fn Resource.new(take policy: Policy) -> Resource {
   claim result.policy == old policy and result.clock == 0 and result.idle_since() is none
   claim result.costs == Costs {}
 
-  Resource { policy, clock: 0, costs: Costs {}, spell: none }
+  Resource { policy, clock: 0, costs: Costs {}, spell: none, expected_at: none }
 }
 
 // Returns the time that the current idle spell began, or none if the resource is in use.
@@ -92,7 +93,28 @@ pub fn Resource.release(edit self, now: Ticks) -> Advice fails TimeWentBackward 
   claim never panics
 
   @set_clock(now)
-  if @spell is none { @spell = Spell {} }
+  if @spell is none {
+    expected_length = max((@expected_at.take() else now) - now, 0)
+    @spell = Spell { expected_length, savings: @costs.savings(@policy) }
+  }
+
+  @standing_advice()
+}
+
+// Says when work is next expected, so that the resource can sleep sooner, as far as the bound
+// allows. While it's in use, this is for the coming spell. It lasts until the next arrival or the
+// next forecast, and one that isn't after `now` asks for nothing.
+//
+// Like `release`, this never steps down, and its answer replaces any earlier time to ask again.
+pub fn Resource.forecast(edit self, now: Ticks, expected_at: Ticks) -> Advice
+    fails TimeWentBackward {
+  @set_clock(now)
+  if edit @spell is some(spell) {
+    spell.expected_length = if expected_at > now { spell.length + (expected_at - now) } else { 0 }
+  } else {
+    @expected_at = expected_at
+  }
+
   @standing_advice()
 }
 
@@ -130,8 +152,8 @@ pub fn Resource.advise(edit self, now: Ticks) -> Advice fails TimeWentBackward {
   @standing_advice()
 }
 
-// Says that work has arrived, which ends any idle spell. Returns the position of the level to
-// restart from.
+// Says that work has arrived, which ends any idle spell and any forecast. Returns the position of
+// the level to restart from.
 pub fn Resource.arrive(edit self, now: Ticks) -> Size fails TimeWentBackward {
   claim fails == (now < old @clock)
   claim if fails TimeWentBackward(refusal) { refusal.now == now and refusal.latest == old @clock }
@@ -155,6 +177,7 @@ pub fn Resource.arrive(edit self, now: Ticks) -> Size fails TimeWentBackward {
 
   @set_clock(now)
   level = @level()
+  @expected_at = none
   if @spell.take() is some(spell) { @costs.add(spell, @policy) }
   level
 }

@@ -1,0 +1,139 @@
+// Forecasts, as a user of the package meets them.
+import ./doze { Advice, Costs, Level, Policy, Resource, TimeWentBackward }
+import ./helpers { levels_of, radio, switch }
+
+fn resource_of(levels: [Level]) -> Resource { Resource.new(Policy.new(levels)) }
+
+// Each move is a time and the level that was entered.
+data Outcome { moves: List<(Int, Int)>, paid: i128 }
+
+// Acts on time through one spell, and gives any forecast just after the release.
+fn idle(edit resource: Resource, start: Int, end: Int, expected_at: Int?) -> Outcome {
+  before = resource.costs.total()
+  var advice = resource.release(start), moves = List<(Int, Int)>()
+  if expected_at is some(time) { advice = resource.forecast(start, time) }
+  while advice.ask_again_at is some(next) and next < end {
+    advice = resource.advise(next)
+    moves.push((next, advice.level))
+  }
+
+  _ = resource.arrive(end)
+  Outcome { moves, paid: resource.costs.total() - before }
+}
+
+fn has_no_slips(costs: Costs) -> Bool { costs.late_ticks == 0 and costs.early_steps == 0 }
+
+test "right forecasts come to cost what the planner pays" {
+  var radio = resource_of(radio())
+  expect idle(edit radio, 0, 100, 100) == Outcome { moves: [(2, 1), (19, 2)], paid: 218 }
+  expect idle(edit radio, 100, 200, 200) == Outcome { moves: [(100, 1), (105, 2)], paid: 150 }
+  expect idle(edit radio, 200, 300, 300) == Outcome { moves: [(200, 2)], paid: 130 }
+  expect radio.costs.total() == 498 and radio.costs.planner == 390 and has_no_slips(radio.costs)
+}
+
+test "without forecasts, the same spells cost double" {
+  var radio = resource_of(radio())
+  for start in [0, 100, 200] { _ = idle(edit radio, start, start + 100, none) }
+  expect radio.costs.total() == 780
+}
+
+test "savings grow from nothing" {
+  var switch = resource_of(switch())
+  for index, wait in [99, 98, 96, 92, 84, 68, 36, 0] {
+    start = 1000 * index
+    expect idle(edit switch, start, start + 1000, start + 1000).moves == [(start + wait, 1)]
+  }
+
+  expect switch.costs.total() == 1373 and switch.costs.planner == 800
+}
+
+test "a wrong forecast costs more, but is no slip" {
+  var radio = resource_of(radio())
+  expect idle(edit radio, 0, 3, 100) == Outcome { moves: [(2, 1)], paid: 54 }
+  expect radio.costs.planner == 30 and has_no_slips(radio.costs)
+}
+
+test "a forecast during a spell replaces the one before it" {
+  var radio = resource_of(radio())
+  _ = radio.release(0)
+  expect radio.advise(5) == Advice { level: 1, ask_again_at: 25 }
+  expect radio.forecast(10, 100) == Advice { level: 1, ask_again_at: 23 }
+  expect radio.forecast(16, 20) == Advice { level: 1, ask_again_at: 25 }
+  expect radio.advise(25) == Advice { level: 2, ask_again_at: none }
+  _ = radio.arrive(30)
+  expect radio.costs.total() == 260 and radio.costs.planner == 130
+}
+
+test "a forecast during use is for the coming spell, unless more work arrives" {
+  var radio = resource_of(radio())
+  expect radio.forecast(0, 30) == Advice { level: 0, ask_again_at: none }
+  expect radio.release(10) == Advice { level: 0, ask_again_at: 12 }
+  expect radio.advise(12) == Advice { level: 1, ask_again_at: 35 }
+  before = copy radio
+  expect radio.forecast(11, 500) fails TimeWentBackward { now: 11, latest: 12 }
+  expect radio == before
+  _ = radio.arrive(30)
+  expect radio.costs.total() == 122 and radio.costs.planner == 110
+  _ = radio.forecast(31, 500)
+  _ = radio.arrive(32)
+  expect radio.release(40) == Advice { level: 0, ask_again_at: 45 }
+}
+
+test "withdrawing a forecast doesn't wake the resource, or undo its cost" {
+  var radio = resource_of(radio())
+  _ = radio.release(0)
+  _ = radio.forecast(0, 100)
+  expect radio.advise(2) == Advice { level: 1, ask_again_at: 19 }
+  expect radio.forecast(2, each(0, 2)) == Advice { level: 1, ask_again_at: 25 }
+  expect radio.advise(2) == Advice { level: 1, ask_again_at: 25 }
+  expect radio.arrive(3) == 1 and radio.costs.total() == 54
+}
+
+test "work in the tick of a forecast's step makes it an early step" {
+  var switch = resource_of(switch())
+  _ = switch.release(0)
+  expect switch.forecast(0, 1000) == Advice { level: 0, ask_again_at: 99 }
+  _ = switch.advise(99)
+  _ = switch.arrive(99)
+  expect switch.costs.total() == 199 and switch.costs.planner == 99
+  expect switch.costs.early_steps == 1 and switch.costs.late_ticks == 0
+}
+
+test "ticks are late from a forecast's step on, and add to what's affordable" {
+  var switch = resource_of(switch())
+  _ = switch.release(0)
+  _ = switch.forecast(0, 1000)
+  _ = switch.advise(110)
+  _ = switch.arrive(1000)
+  expect switch.costs.total() == 210 and switch.costs.planner == 100
+  expect switch.costs.early_steps == 0 and switch.costs.late_ticks == 11
+  _ = switch.release(1000)
+  expect switch.forecast(1000, 2000) == Advice { level: 0, ask_again_at: 1098 }
+}
+
+test "a forecast of the last tick is answered at once, and exactly" {
+  end = Int.max_value()
+  var vault = resource_of(levels_of([(1, 0), (0, 1 << 62)]))
+  _ = vault.release(0)
+  expect vault.forecast(0, end) == Advice { level: 0, ask_again_at: (1 << 62) - 1 }
+  _ = vault.advise((1 << 62) - 1)
+  _ = vault.arrive(end)
+  expect vault.costs.total() == end and vault.costs.planner == 1 << 62
+}
+
+test "savings that wouldn't fit in an i128 don't overflow" {
+  most = Int.max_value()
+  var furnace = resource_of(levels_of([(most, 0), (most - 1, 0), (most - 2, 5)]))
+
+  // Each early step and each late tick adds the largest price to the bound.
+  for _ in 0..100 {
+    _ = furnace.release(0)
+    _ = furnace.advise(0)
+    _ = furnace.arrive(0)
+  }
+
+  _ = furnace.release(0)
+  _ = furnace.arrive(most - 10)
+  expect furnace.costs.early_steps == 100 and furnace.costs.late_ticks == most - 10
+  expect idle(edit furnace, most - 10, most, most).moves == [(most - 10, 2)]
+}
