@@ -4,7 +4,8 @@
 // Make a Policy from a list of Levels, and a Resource from the policy. Call the resource's
 // `release` when its work is done, `advise` when it says to ask again, and `arrive` when there's
 // more work. If the last two fall on the same tick, call `arrive` first. If you know when
-// work is next expected, call `forecast`, and it may sleep sooner.
+// work is next expected, call `forecast`, and it may sleep sooner. One that's made by
+// `Resource.learning` makes forecasts of its own.
 
 pub module
 

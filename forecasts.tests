@@ -137,3 +137,48 @@ test "savings that wouldn't fit in an i128 don't overflow" {
   expect furnace.costs.early_steps == 100 and furnace.costs.late_ticks == most - 10
   expect idle(edit furnace, most - 10, most, most).moves == [(most - 10, 2)]
 }
+
+// Makes a learning radio, and takes it through these spells with no forecasts from its caller.
+fn radio_after(lengths: [Int]) -> Resource {
+  var radio = Resource.learning(Policy.new(radio()))
+  for length in lengths {
+    _ = idle(edit radio, radio.clock, radio.clock + length, none)
+  }
+
+  radio
+}
+
+test "a learning resource expects the shortest of the last three spells" {
+  var radio = radio_after([]), paid = List<i128>()
+  for length in [100, 100, 100, 100, 100, 10, 100, 100, 100, 100] {
+    paid.push(idle(edit radio, radio.clock, radio.clock + length, none).paid)
+  }
+
+  expect paid == [260, 260, 260, 218, 150, 130, 230, 230, 230, 130]
+  expect radio.costs.total() == 2098 and radio.costs.planner == 1240 and has_no_slips(radio.costs)
+}
+
+test "a forecast that asks for nothing takes the place of learning, for one spell" {
+  var radio = radio_after([100, 100, 100])
+  expect idle(edit radio, 300, 400, 300).paid == 260
+  expect idle(edit radio, 400, 500, none).paid == 218
+}
+
+test "a forecast during use takes the place of learning, unless more work arrives" {
+  var radio = radio_after([100, 100, 100])
+  _ = radio.forecast(300, each(0, 300, 305))
+  more_work = each(false, true)
+  if more_work { _ = radio.arrive(301) }
+  expect radio.release(310).ask_again_at == if more_work { 312 } else { 315 }
+}
+
+test "a spell of no length is learned from" {
+  var radio = radio_after([100, 100, 100, 0, 100, 100])
+  expect idle(edit radio, 500, 600, none) == Outcome { moves: [(505, 1), (525, 2)], paid: 260 }
+}
+
+test "a learned length counts in full, even if it would end after the last tick" {
+  var radio = radio_after([100, 100, 100])
+  start = Int.max_value() - 20
+  expect idle(edit radio, start, start + 20, none).moves == [(start + 2, 1), (start + 19, 2)]
+}

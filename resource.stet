@@ -13,6 +13,10 @@ pub type Resource {
   pub readonly costs: Costs,
   spell: Spell?,
   expected_at: Ticks?,
+
+  // If it learns, the lengths of the last three spells, latest first. They start as zeros, so it
+  // expects nothing until three have ended.
+  recent_lengths: [Ticks; 3]?,
 }
   // The bound, however the resource is called. A caller who's on time pays at most double.
   claim @costs.holding + @costs.restart
@@ -60,7 +64,20 @@ pub fn Resource.new(take policy: Policy) -> Resource {
   claim result.policy == old policy and result.clock == 0 and result.idle_since() is none
   claim result.costs == Costs {}
 
-  Resource { policy, clock: 0, costs: Costs {}, spell: none, expected_at: none }
+  Resource {
+    policy,
+    clock: 0,
+    costs: Costs {},
+    spell: none,
+    expected_at: none,
+    recent_lengths: none,
+  }
+}
+
+// Makes a resource that learns. Once three spells have ended, it expects each new one to last as
+// long as the shortest of the last three, unless the caller gives a forecast for that spell.
+pub fn Resource.learning(take policy: Policy) -> Resource {
+  Resource { ..Resource.new(policy), recent_lengths: [0, 0, 0] }
 }
 
 // Returns the time that the current idle spell began, or none if the resource is in use.
@@ -94,7 +111,12 @@ pub fn Resource.release(edit self, now: Ticks) -> Advice fails TimeWentBackward 
 
   @set_clock(now)
   if @spell is none {
-    expected_length = max((@expected_at.take() else now) - now, 0)
+    expected_length = if @expected_at.take() is some(time) {
+      max(time - now, 0)
+    } else {
+      @learned_length()
+    }
+
     @spell = Spell { expected_length, savings: @costs.savings(@policy) }
   }
 
@@ -178,8 +200,17 @@ pub fn Resource.arrive(edit self, now: Ticks) -> Size fails TimeWentBackward {
   @set_clock(now)
   level = @level()
   @expected_at = none
-  if @spell.take() is some(spell) { @costs.add(spell, @policy) }
+  if @spell.take() is some(spell) {
+    @costs.add(spell, @policy)
+    if @recent_lengths is some(recent) { @recent_lengths = [spell.length, recent[0], recent[1]] }
+  }
+
   level
+}
+
+fn Resource.learned_length(self) -> Ticks {
+  recent = @recent_lengths else return 0
+  min(recent[0], min(recent[1], recent[2]))
 }
 
 fn Resource.set_clock(edit self, now: Ticks) {
