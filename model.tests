@@ -1,0 +1,174 @@
+// A slow model of a resource with forecasts. It goes tick by tick, and knows nothing of thresholds.
+import random
+import ./doze { Advice, Costs, Level, Policy, Resource }
+import ./helpers { Modest, SmallLevels, levels_of, plain_level, radio }
+
+// `running` has the costs so far, and `settled` has those of the spells that have ended. `used` is
+// the levels that the usual rule ever chooses.
+data Model {
+  levels: List<Level>,
+  used: List<Int>,
+  learns: Bool,
+  now: Int = 0,
+  level: Int = 0,
+  idle_since: Int? = none,
+  stepped_at: Int? = none,
+  forecast: Forecast? = none,
+  lengths: List<Int> = [],
+  running: Costs = Costs {},
+  settled: Costs = Costs {},
+}
+
+data Forecast { made_at: Int, expected_at: Int }
+
+// No threshold is later than the largest restart cost in these tests.
+const horizon = 130
+
+fn Model.new(levels: [Level], learns: Bool) -> Model {
+  var used = List<Int>()
+  for tick in 0..=horizon { used.push_unique(plain_level(levels, tick)) }
+  Model { levels, used, learns }
+}
+
+fn Model.is_deeper(self, level: Int, other: Int) -> Bool {
+  @levels[level].holding < @levels[other].holding
+}
+
+fn Model.planner_level(self, length: Int) -> Int {
+  if length <= 0 { 0 } else { plain_level(@levels, length - 1) }
+}
+
+fn Model.goal(self, since: Int) -> Int {
+  if @forecast is some(forecast) {
+    if forecast.expected_at <= forecast.made_at { return 0 }
+    return @planner_level(forecast.expected_at - since)
+  }
+
+  if not @learns or @lengths.size < 3 { return 0 }
+  @planner_level(@lengths.last_items(3).min() else panic("there are three"))
+}
+
+// Whether the bound would hold if it moved to this level now, and work came after this many ticks.
+fn Model.keeps_bound(self, since: Int, level: Int, wait: Int) -> Bool {
+  length = @now + wait - since
+  best = @levels[@planner_level(length)]
+  paid =
+    @running.holding + @running.restart + @levels[level].holding * wait + @levels[level].restart
+  slips = @running.late_ticks + @running.early_steps + if wait == 0 { 1 } else { 0 }
+  paid <= 2 * (@running.planner + best.holding * length + best.restart) + @levels[0].holding * slips
+}
+
+fn Model.advised_level(self) -> Int {
+  since = @idle_since else return 0
+  goal = @goal(since)
+  affordable = @used.filter(
+    level => not @is_deeper(level, goal)
+      and @keeps_bound(since, level, 0)
+      and @keeps_bound(since, level, 1)
+  )
+  choices = [@level, plain_level(@levels, @now - since)] + affordable
+  choices.min_by(level => @levels[level].holding) else panic("there's a choice")
+}
+
+fn Model.advice(self) -> Advice {
+  var ahead = copy self
+  while ahead.idle_since is some(since) and ahead.now <= max(@now, since + horizon) {
+    if ahead.advised_level() != @level { return Advice { level: @level, ask_again_at: ahead.now } }
+    ahead.tick()
+  }
+
+  Advice { level: @level, ask_again_at: none }
+}
+
+fn Model.tick(edit self) {
+  if @idle_since is not none {
+    if @advised_level() != @level { @running.late_ticks += 1 }
+    @running.idle_ticks += 1
+    @running.holding += @levels[@level].holding
+  }
+
+  @now += 1
+}
+
+fn Model.advise(edit self) {
+  level = @advised_level()
+  if level != @level { @stepped_at = @now }
+  @level = level
+}
+
+fn Model.arrive(edit self) {
+  if @idle_since.take() is some(since) {
+    length = @now - since
+    best = @planner_level(length)
+    @running.spells += 1
+    @running.restart += @levels[@level].restart
+    @running.planner += @levels[best].holding * length + @levels[best].restart
+    if @is_deeper(@level, best) and @stepped_at == @now { @running.early_steps += 1 }
+    @lengths.push(length)
+  }
+
+  @level = 0
+  @stepped_at = none
+  @forecast = none
+  @settled = @running
+}
+
+// A forecast is for this many ticks from now, less 5, so that some are for the past.
+type Call = release | advise | arrive | forecast(Modest) | wait(Wait)
+type Wait = Int where 1 <= it <= 30
+
+fn compare(levels: [Level], learns: Bool, calls: [Call]) {
+  policy = Policy.new(levels)
+  var resource = if learns { Resource.learning(policy) } else { Resource.new(policy) }
+  var model = Model.new(levels, learns)
+  for call in calls {
+    now = model.now
+    match call {
+      :wait(ticks) => for _ in 0..ticks { model.tick() }
+      :release => {
+        model.idle_since = model.idle_since else now
+        expect resource.release(now) == model.advice()
+      }
+      :advise => {
+        model.advise()
+        expect resource.advise(now) == model.advice()
+      }
+      :forecast(ahead) => {
+        expected_at = max(now + ahead - 5, 0)
+        model.forecast = Forecast { made_at: now, expected_at }
+        expect resource.forecast(now, expected_at) == model.advice()
+      }
+      :arrive => {
+        expect resource.arrive(now) == model.level
+        model.arrive()
+      }
+    }
+
+    costs = resource.costs
+    expect resource.level() == model.level and costs == model.settled
+    expect costs.total()
+      <= 2 * costs.planner + levels[0].holding * (costs.late_ticks + costs.early_steps)
+  }
+}
+
+test "any calls agree with the model" (small: SmallLevels, learns: Bool, calls: List<Call>) {
+  compare(small.list(), learns, calls)
+}
+
+// Generated levels seldom have many steps, and generated calls seldom end enough spells to learn.
+test "long runs through several levels agree with the model" (seed: u64, learns: Bool) {
+  var rng = random.new(seed), calls = List<Call>()
+  for _ in 0..80 {
+    calls.push(match rng.below(10) {
+      0 => :arrive
+      1 | 2 => :release
+      3 | 4 => :advise
+      5 => :forecast(rng.below(61))
+      6 => :wait(1 + rng.below(30))
+      else => :wait(1 + rng.below(2))
+    })
+  }
+
+  uneven = levels_of([(12, 0), (0, 59), (7, 9), (9, 40), (3, 26), (1, 43)])
+  compare(if rng.below(2) == 0 { radio() } else { uneven }, learns, calls)
+}
