@@ -1,6 +1,6 @@
 // What a resource's idle spells have cost, beside what they would have cost the planner.
 
-import ./levels { Ticks, least_cost, planner_cost, ready }
+import ./levels { Ticks, least_cost, ready }
 import ./policy { Policy }
 import ./spell { Savings, Spell, Total, ample_savings }
 
@@ -52,7 +52,7 @@ internal fn Costs.add(edit self, spell: Spell, policy: Policy) {
   @idle_ticks += spell.length
   @holding += spell.holding
   @restart += spell.restart(policy)
-  @planner += planner_cost(policy.levels, spell.length)
+  @planner += policy.planner_cost(u64(spell.length))
   @late_ticks += spell.late_ticks
   if spell.would_end_early(policy) { @early_steps += 1 }
 }

@@ -36,14 +36,6 @@ internal fn Level.cost(self, length: u64) -> i128 {
   i128(@holding) * length + @restart
 }
 
-// Returns what a spell costs a planner who knows its length.
-pub fn planner_cost(levels: [Level], length: Ticks) -> i128 {
-  proved require levels.size > 0
-  claim result == least_cost(levels, length)
-
-  levels[cheapest(levels, u64(length))].cost(u64(length))
-}
-
 // The claims are written in terms of these definitions, whose arithmetic is exact.
 
 pub spec fn spell_cost(level: Level, length: Int) -> Int { level.holding * length + level.restart }

@@ -1,4 +1,4 @@
-import ./helpers { Modest, SmallLevels, levels_of, plain_planner_cost, radio }
+import ./helpers { levels_of, radio }
 
 test "a longer spell favors a deeper level" {
   expect cheapest(radio(), 0) == 0
@@ -21,12 +21,4 @@ test "the largest costs are compared exactly" {
   levels = levels_of([(most, 0), (most - 1, most)])
   expect cheapest(levels, u64(most)) == 0
   expect cheapest(levels, u64(most) + 1) == 1
-}
-
-test "the planner pays for the cheapest level" {
-  expect [0, 5, 10, 25, 1000].map(length => planner_cost(radio(), length)) == [0, 50, 70, 130, 130]
-}
-
-test "the planner matches a search of all plans" (small: SmallLevels, length: Modest) {
-  expect planner_cost(small.list(), length) == plain_planner_cost(small.list(), length)
 }

@@ -81,7 +81,13 @@ test "advice agrees with trying every level at every tick" (small: SmallLevels) 
   }
 }
 
-test "the steps give the planner's cost" (small: SmallLevels, length: Modest) {
+test "the planner pays for the cheapest level" {
+  policy = Policy.new(radio())
+  expect [0, 5, 10, 25, 1000].map(length => policy.planner_cost(u64(length)))
+    == [0, 50, 70, 130, 130]
+}
+
+test "the planner matches a search of all plans" (small: SmallLevels, length: Modest) {
   levels = small.list()
   expect Policy.new(levels).planner_cost(u64(length)) == plain_planner_cost(levels, length)
 }

@@ -2,6 +2,7 @@
 // no more than the planner's bill, and neither does the restart. A forecast can bring a step
 // forward, to where its restart is more than that bill, but only if the bound has room for it.
 
+import hint
 import ./levels {
   Level, Ticks, cheapest_keeps_pace, is_cheapest, is_no_worse, least_cost, least_cost_grows, ready,
 }
@@ -82,10 +83,7 @@ pub fn Spell.step_down(edit self, policy: Policy) {
   claim @follows(policy)
 
   var taken = max(@taken, policy.steps_due(@length))
-  if @expected_length > @length {
-    taken += policy.steps[taken..].partition_point(step => @can_take_early(policy, step, @length))
-  }
-
+  if @expected_length > @length { taken = @steps_affordable(policy, taken) }
   if taken > @taken { @has_just_stepped = true }
   @taken = taken
 }
@@ -95,11 +93,28 @@ pub fn Spell.next_step_at(self, policy: Policy) -> Ticks? {
   proved require @follows(policy)
 
   next = try policy.steps.get(@taken)
-  usual_wait = max(next.after - @length, 0)
-  if next.after >= @expected_length { return @length + usual_wait }
+  if @length < next.after < @expected_length { return @first_affordable_at(policy, next) }
+  max(next.after, @length)
+}
 
-  // Once a step is affordable it stays so, until it's due anyway.
-  @length + usual_wait.partition_point(wait => not @can_take_early(policy, next, @length + wait))
+// These two searches aren't inlined, so that they don't slow a resource that has no forecast.
+
+// Counts the steps up to the last that can be taken early, given that this many are due anyway.
+fn Spell.steps_affordable(self, policy: Policy, due: Size) -> Size {
+  proved require @follows(policy) and due <= policy.steps.size
+
+  hint.no_inline()
+  due + policy.steps[due..].partition_point(step => @can_take_early(policy, step, @length))
+}
+
+// Returns the first length at which the next step can be taken early, or else its usual time.
+fn Spell.first_affordable_at(self, policy: Policy, next: Step) -> Ticks {
+  proved require @follows(policy) and policy.steps.get(@taken) == next and @length < next.after
+
+  hint.no_inline()
+  @length + (next.after - @length).partition_point(
+    wait => not @can_take_early(policy, next, @length + wait)
+  )
 }
 
 // Whether a step leads no deeper than the goal, and will be affordable once the spell has reached
