@@ -34,6 +34,9 @@ pub fn Costs.total(self) -> i128 {
 // Returns how far these costs are below the bound, up to what's ample. The whole amount may not fit
 // in an i128.
 internal fn Costs.savings(self, policy: Policy) -> Savings {
+  proved require @headroom(policy) >= 0 and cannot_overflow(self)
+  claim result == min(@headroom(policy), ample_savings)
+
   slip_allowance = i128(policy.levels[ready].holding) * (i128(@late_ticks) + @early_steps)
   over_double = @total() - 2 * @planner
   min(slip_allowance, ample_savings + over_double) - over_double
@@ -45,7 +48,8 @@ internal fn Costs.add(edit self, spell: Spell, policy: Policy) {
   proved require cannot_overflow(self) and @idle_ticks + spell.length <= Int.max_value()
   claim cannot_overflow(self)
 
-  // The planner could have stayed ready.
+  // No tick costs more than the largest price, and the planner could have stayed ready.
+  prove spell.holding <= Int.max_value() * spell.length
   prove least_cost(policy.levels, spell.length) <= Int.max_value() * spell.length
 
   @spells += 1
@@ -55,6 +59,11 @@ internal fn Costs.add(edit self, spell: Spell, policy: Policy) {
   @planner += policy.planner_cost(u64(spell.length))
   @late_ticks += spell.late_ticks
   if spell.would_end_early(policy) { @early_steps += 1 }
+}
+
+// How far the costs are below the bound.
+pub spec fn Costs.headroom(self, policy: Policy) -> Int {
+  2 * @planner + policy.levels[ready].holding * (@late_ticks + @early_steps) - (@holding + @restart)
 }
 
 // Each total is limited by a time or a count, which keeps it inside its type.

@@ -6,7 +6,8 @@
 // those levels, so it's no more than the bill either.
 
 import ./levels {
-  Level, Ticks, cheapest, is_cheapest, is_listed_first, is_no_worse, least_cost, ready, spell_cost,
+  Level, Ticks, cheapest, cheapest_keeps_pace, is_cheapest, is_listed_first, is_no_worse,
+  least_cost, ready, spell_cost,
 }
 
 // Once a resource has been idle for `after` ticks, it moves to the level at position `level`.
@@ -198,6 +199,54 @@ pub proof fn holds_for_no_more_than_ready(policy: Policy, taken: Size) {
   claim policy.levels[level_reached(policy.steps, taken)].holding <= policy.levels[ready].holding
 }
 
+pub proof fn more_steps_go_deeper(policy: Policy, fewer: Size, more: Size) {
+  require fewer < more <= policy.steps.size
+
+  claim is_deeper(
+    policy.levels[level_reached(policy.steps, more)],
+    policy.levels[level_reached(policy.steps, fewer)],
+  )
+
+  decreases more
+
+  if fewer < more - 1 { more_steps_go_deeper(policy, fewer, more - 1) }
+}
+
+// A later step costs no less than an earlier one, if work comes at once or after one tick.
+pub proof fn later_steps_cost_more(policy: Policy, earlier: Size, later: Size) {
+  require earlier < later < policy.steps.size
+
+  spec first = policy.levels[policy.steps[earlier].level]
+  spec second = policy.levels[policy.steps[later].level]
+
+  claim first.restart <= second.restart
+  claim first.holding + first.restart <= second.holding + second.restart
+
+  more_steps_go_deeper(policy, earlier + 1, later + 1)
+  cheapest_until_next_step(policy, earlier + 1, policy.steps[earlier].after + 1)
+  prove is_no_worse(first, second, policy.steps[earlier].after + 1)
+}
+
+// Until its next step is due, a level's ticks cost no more than they add to the planner's bill,
+// even if it was entered ahead of time.
+pub proof fn keeps_pace_until_next_step(policy: Policy, taken: Size, shorter: Int, longer: Int) {
+  require taken <= policy.steps.size and 0 <= shorter <= longer <= u64.max_value()
+  require policy.steps.get(taken) is not some(next) or longer <= next.after
+
+  claim policy.levels[level_reached(policy.steps, taken)].holding * (longer - shorter)
+    <= least_cost(policy.levels, longer) - least_cost(policy.levels, shorter)
+
+  decreases taken
+
+  if shortest(policy.steps, taken) <= longer {
+    cheapest_until_next_step(policy, taken, longer)
+    cheapest_keeps_pace(policy.levels, level_reached(policy.steps, taken), shorter, longer)
+  } else {
+    keeps_pace_until_next_step(policy, taken - 1, shorter, longer)
+    more_steps_go_deeper(policy, taken - 1, taken)
+  }
+}
+
 // Once it's entered, a level is the cheapest until the next step is due, and never again after
 // that.
 pub proof fn cheapest_until_next_step(policy: Policy, taken: Size, length: Int) {
@@ -217,7 +266,7 @@ pub proof fn cheapest_until_next_step(policy: Policy, taken: Size, length: Int) 
 }
 
 // Once a deeper level has caught up with another, it's cheaper for every longer spell.
-proof fn deeper_stays_ahead(level: Level, other: Level, shorter: Int, longer: Int) {
+pub proof fn deeper_stays_ahead(level: Level, other: Level, shorter: Int, longer: Int) {
   require is_deeper(level, other) and is_no_worse(level, other, shorter) and 0 < shorter <= longer
 
   claim overtakes(level, other, longer)

@@ -3,7 +3,7 @@
 import ./costs { Costs }
 import ./levels { Level, Ticks, least_cost }
 import ./policy { Policy, is_deeper }
-import ./resource { Resource }
+import ./resource { Resource, nothing_is_late_before }
 
 // The resource is in use for `busy` ticks, and then nothing arrives for `idle` ticks.
 pub data Visit { busy: Ticks, idle: Ticks }
@@ -50,28 +50,30 @@ fn idle_on_time(edit resource: Resource, start: Ticks, arrival: Ticks) {
 
   var advice = resource.release(start)
   while advice.ask_again_at is some(next) and next < arrival {
-    invariant resource.idle_since() == start and advice == resource.standing_advice()
+    invariant resource.idle_since() == start and resource.is_time_to_ask(advice.ask_again_at)
     invariant resource.is_on_time_for(arrival)
     decreases arrival - (advice.ask_again_at else arrival).clamp(0, arrival)
 
+    proof nothing_is_late_before(resource, advice.ask_again_at, next)
     advice = resource.advise(next)
   }
 
+  proof nothing_is_late_before(resource, advice.ask_again_at, arrival)
   _ = resource.arrive(arrival)
 }
 
-pub type Call = release(Ticks) | advise(Ticks) | arrive(Ticks)
+pub type Call = release(Ticks) | advise(Ticks) | arrive(Ticks) | forecast(Ticks, Ticks)
 
 // Nothing that a user can call panics, with any levels and any calls in any order. A function's own
 // `never panics` would allow it a `require` that its callers can break, and this doesn't.
-pub fn call_in_any_order(levels: [Level], idle_for: Ticks, calls: [Call]) {
+pub fn call_in_any_order(levels: [Level], idle_for: Ticks, learns: Bool, calls: [Call]) {
   claim never panics
   claim terminates
 
   policy = Policy.new(levels) catch _ { return }
   _ = policy.advise(idle_for)
 
-  var resource = Resource.new(policy)
+  var resource = if learns { Resource.learning(policy) } else { Resource.new(policy) }
   for index, call in calls {
     // A list is too short to overflow the count of spells.
     invariant resource.costs.spells <= index
@@ -91,6 +93,7 @@ fn make_call(edit resource: Resource, call: Call) {
     :release(now) => _ = resource.release(now) catch _ {}
     :advise(now) => _ = resource.advise(now) catch _ {}
     :arrive(now) => _ = resource.arrive(now) catch _ {}
+    :forecast(now, expected_at) => _ = resource.forecast(now, expected_at) catch _ {}
   }
 }
 

@@ -1,9 +1,14 @@
 // Follows one resource through its idle spells, on the caller's clock.
 
+part proofs/resource
+
 import ./costs { Costs, cannot_overflow }
-import ./levels { Ticks, is_cheapest, least_cost, ready }
-import ./policy { Advice, Policy, cheapest_until_next_step, has_whole_thresholds, is_deeper }
-import ./spell { Spell, is_too_deep, ticks_off_cheapest }
+import ./levels { Level, Ticks, is_cheapest, least_cost, least_cost_grows, ready }
+import ./policy {
+  Advice, Policy, cheapest_until_next_step, has_whole_thresholds, is_deeper, level_reached,
+  more_steps_go_deeper, shortest,
+}
+import ./spell { Spell, ample_savings, is_too_deep, ticks_due_start_at, too_deep_until_entered }
 
 // `clock` is the latest time that was given, and the spell runs up to it. There's no spell while
 // the resource is in use, and `expected_at` then holds any forecast for the coming one.
@@ -17,20 +22,37 @@ pub type Resource {
   // If it learns, the lengths of the last three spells, latest first. They start as zeros, so it
   // expects nothing until three have ended.
   recent_lengths: [Ticks; 3]?,
+
+  // Whether it learns, or has ever been given a forecast. Only the claims read this.
+  uses_forecasts: Bool,
 }
   // The bound, however the resource is called. A caller who's on time pays at most double.
   claim @costs.holding + @costs.restart
     <= 2 * @costs.planner + @policy.levels[ready].holding * (@costs.late_ticks + @costs.early_steps)
 
   // If no threshold was rounded, it doesn't matter whether a step or an arrival comes first in a
-  // tick.
-  claim if has_whole_thresholds(@policy) {
+  // tick, unless there are forecasts.
+  claim if has_whole_thresholds(@policy) and not @uses_forecasts {
     @costs.holding + @costs.restart
       <= 2 * @costs.planner + @policy.levels[ready].holding * @costs.late_ticks
   }
 
   claim cannot_overflow(@costs) and @costs.idle_ticks + (@spell?.length else 0) <= @clock
-  claim if @spell is some(spell) { spell.follows(@policy) }
+  claim if @spell is some(spell) { spell.follows(@policy) and @expected_at is none }
+
+  // A spell knows what the earlier ones saved, unless it has expected nothing.
+  claim if @spell is some(spell) {
+    spell.savings == min(@costs.headroom(@policy), ample_savings)
+      or (spell.savings == 0 and spell.expected_length == 0)
+  }
+
+  claim if not @uses_forecasts {
+    @expected_at is none
+      and @recent_lengths is none
+      and (@spell is not some(spell) or spell.is_usual(@policy))
+  }
+
+  claim every pub method except [forecast] { @uses_forecasts == old @uses_forecasts }
   claim every pub method { @policy == old @policy }
 
   // Each idle tick is charged once, at the rate of the level that was occupied.
@@ -39,7 +61,8 @@ pub type Resource {
       == (old self).holding_so_far() + (old self).idle_rate() * (@clock - old @clock)
   }
 
-  // A tick is counted as late just if it was spent idle in a level that wasn't the cheapest.
+  // A tick is counted as late just if it was spent idle, and asking in it would have moved the
+  // resource.
   claim every pub method {
     @late_ticks_so_far() == (old self).late_ticks_so_far() + (old self).late_ticks_until(@clock)
   }
@@ -62,7 +85,7 @@ TimeWentBackward is Shown {
 // The resource starts out ready and in use, so call `release` when it's first idle.
 pub fn Resource.new(take policy: Policy) -> Resource {
   claim result.policy == old policy and result.clock == 0 and result.idle_since() is none
-  claim result.costs == Costs {}
+  claim result.costs == Costs {} and not result.has_forecasts()
 
   Resource {
     policy,
@@ -71,13 +94,17 @@ pub fn Resource.new(take policy: Policy) -> Resource {
     spell: none,
     expected_at: none,
     recent_lengths: none,
+    uses_forecasts: false,
   }
 }
 
 // Makes a resource that learns. Once three spells have ended, it expects each new one to last as
 // long as the shortest of the last three, unless the caller gives a forecast for that spell.
 pub fn Resource.learning(take policy: Policy) -> Resource {
-  Resource { ..Resource.new(policy), recent_lengths: [0, 0, 0] }
+  claim result.policy == old policy and result.clock == 0 and result.idle_since() is none
+  claim result.costs == Costs {}
+
+  Resource { ..Resource.new(policy), recent_lengths: [0, 0, 0], uses_forecasts: true }
 }
 
 // Returns the time that the current idle spell began, or none if the resource is in use.
@@ -107,6 +134,8 @@ pub fn Resource.release(edit self, now: Ticks) -> Advice fails TimeWentBackward 
   claim @level() == (old self).level() and @costs == old @costs
   claim if succeeds { result.level == @level() }
   claim if succeeds { @is_time_to_ask(result.ask_again_at) }
+  claim if succeeds { @expected_length(now) == (old self).expected_length(now) }
+  claim @has_just_stepped() == ((old self).has_just_stepped() and @clock == old @clock)
   claim never panics
 
   @set_clock(now)
@@ -126,7 +155,25 @@ pub fn Resource.release(edit self, now: Ticks) -> Advice fails TimeWentBackward 
 // Like `release`, this never steps down, and its answer replaces any earlier time to ask again.
 pub fn Resource.forecast(edit self, now: Ticks, expected_at: Ticks) -> Advice
     fails TimeWentBackward {
+  claim fails == (now < old @clock)
+  claim if fails TimeWentBackward(refusal) { refusal.now == now and refusal.latest == old @clock }
+  claim if fails { self == old self } else { @clock == now and result == @standing_advice() }
+  claim @idle_since() == (old self).idle_since()
+  claim @level() == (old self).level() and @costs == old @costs
+  claim if succeeds { result.level == @level() }
+  claim if succeeds { @is_time_to_ask(result.ask_again_at) }
+  claim every start: Ticks {
+    if succeeds and start >= now {
+      @expected_length(start)
+        == if expected_at > now { max(expected_at - (@idle_since() else start), 0) } else { 0 }
+    }
+  }
+
+  claim @has_just_stepped() == ((old self).has_just_stepped() and @clock == old @clock)
+  claim never panics
+
   @set_clock(now)
+  @uses_forecasts = true
   if @idle_since() is some(since) {
     @expect_length(if expected_at > now { expected_at - since } else { 0 })
   } else {
@@ -152,7 +199,18 @@ pub fn Resource.advise(edit self, now: Ticks) -> Advice fails TimeWentBackward {
     result == Advice { level: ready, ask_again_at: none }
   }
 
-  claim if succeeds and @idle_since() is some(since) {
+  // It moves just if a step was due, which ties `is_due_at` to what asking really does.
+  claim if succeeds {
+    (@level() != (old self).level()) == (old self).is_due_at(now)
+  }
+
+  claim @has_just_stepped()
+    == (@level() != (old self).level() or ((old self).has_just_stepped() and @clock == old @clock))
+  claim every start: Ticks { @expected_length(start) == (old self).expected_length(start) }
+  claim if succeeds and @idle_since() is not none { @is_in_deepest_choice((old self).level()) }
+
+  // Without forecasts, that's the policy's own advice.
+  claim if succeeds and not @has_forecasts() and @idle_since() is some(since) {
     spec advice = @policy.advise(now - since)
 
     result.level == advice.level
@@ -166,7 +224,9 @@ pub fn Resource.advise(edit self, now: Ticks) -> Advice fails TimeWentBackward {
   claim never panics
 
   @set_clock(now)
+  spec taken = @spell?.taken else 0
   if edit @spell is some(spell) { spell.step_down(@policy) }
+  proof if @spell is some(spell) { steps_lead_to_deepest_choice(self, spell, taken) }
   @standing_advice()
 }
 
@@ -184,10 +244,18 @@ pub fn Resource.arrive(edit self, now: Ticks) -> Size fails TimeWentBackward {
       and @costs.idle_ticks == old @costs.idle_ticks + (now - since)
       and @costs.early_steps
         == old @costs.early_steps
-          + if is_too_deep(@policy.levels, result, now - since) { 1 } else { 0 }
+          + if (old self).has_just_stepped()
+              and now == old @clock
+              and is_too_deep(@policy.levels, result, now - since) {
+                1
+              } else {
+                0
+              }
   } else {
     @costs == old @costs
   }
+
+  claim if succeeds { @expected_at is none }
 
   // The counts of spells and of early steps would overflow after 2^56 spells. proved.stet shows
   // that `Costs.add` doesn't panic before then.
@@ -205,6 +273,8 @@ pub fn Resource.arrive(edit self, now: Ticks) -> Size fails TimeWentBackward {
 }
 
 fn Resource.expect_length(edit self, length: Ticks) {
+  proved require @uses_forecasts
+
   if edit @spell is some(spell) {
     spell.expected_length = length
     spell.savings = @costs.savings(@policy)
@@ -227,16 +297,6 @@ inline fn Resource.set_clock(edit self, now: Ticks) {
 internal fn Resource.standing_advice(self) -> Advice {
   claim @is_time_to_ask(result.ask_again_at)
 
-  prove every time: Ticks {
-    if time >= @clock {
-      @is_due_at(time) == (@next_step_at() is some(due) and time >= due)
-    }
-  } by {
-    if @spell is some(spell) and time >= @clock {
-      cheapest_until_next_step(@policy, spell.taken, spell.length + (time - @clock) + 1)
-    }
-  }
-
   Advice { level: @level(), ask_again_at: @next_step_at() }
 }
 
@@ -247,9 +307,65 @@ fn Resource.next_step_at(self) -> Ticks? {
   try (@clock - spell.length).checked_add(after)
 }
 
-// The resource is idle, and its level wouldn't be the cheapest if the spell ended with this tick.
+// The resource learns, or has been given a forecast.
+pub spec fn Resource.has_forecasts(self) -> Bool { @uses_forecasts }
+
+// It moved to its level in the tick that its clock shows.
+pub spec fn Resource.has_just_stepped(self) -> Bool {
+  @spell is some(spell) and spell.has_just_stepped
+}
+
+// How long the current spell is expected to last, or else one that began at this time.
+pub spec fn Resource.expected_length(self, start: Int) -> Int {
+  if @spell is some(spell) { return spell.expected_length }
+  if @expected_at is some(time) { max(time - start, 0) } else { @learned_length() }
+}
+
+// Its level is the deepest of these: the one that it was in, the one that the usual rule gives, and
+// those among the policy's steps that a forecast allows.
+spec fn Resource.is_in_deepest_choice(self, previous: Size) -> Bool {
+  opaque
+
+  spell = @spell else return false
+  usual = @policy.advise(spell.length).level
+  @is_as_deep_as(previous)
+    and @is_as_deep_as(usual)
+    and (every step in @policy.steps {
+      if @forecast_allows(step.level) { @is_as_deep_as(step.level) }
+    })
+    and (@level() == previous
+      or @level() == usual
+      or (@forecast_allows(@level()) and any step in @policy.steps { step.level == @level() }))
+}
+
+spec fn Resource.is_as_deep_as(self, index: Size) -> Bool {
+  index == @level()
+    or (@policy.levels.get(index) is some(other) and is_deeper(@policy.levels[@level()], other))
+}
+
+// The level is no deeper than the goal, and is affordable in this tick.
+spec fn Resource.forecast_allows(self, index: Size) -> Bool {
+  opaque
+
+  level = @policy.levels.get(index) else return false
+  not is_too_deep(@policy.levels, index, @expected_length(@clock))
+    and @would_keep_bound(level, 0, 1)
+    and @would_keep_bound(level, 1, 0)
+}
+
+// The bound would hold over all the spells if it moved to this level now, and work came after
+// `wait` ticks and added this many early steps.
+spec fn Resource.would_keep_bound(self, level: Level, wait: Int, early_steps: Int) -> Bool {
+  since = @idle_since() else return false
+  paid = @holding_so_far() + level.holding * wait + @costs.restart + level.restart
+  planner = @costs.planner + least_cost(@policy.levels, @clock + wait - since)
+  slips = @late_ticks_so_far() + @costs.early_steps + early_steps
+  paid <= 2 * planner + @policy.levels[ready].holding * slips
+}
+
+// If nothing were called before this time, asking then would move the resource. `advise` claims so.
 pub spec fn Resource.is_due_at(self, time: Int) -> Bool {
-  @idle_since() is some(since) and not is_cheapest(@policy.levels, @level(), time - since + 1)
+  @spell is some(spell) and spell.is_due_at(@policy, spell.length + (time - @clock))
 }
 
 // A caller who waits until then won't be refused, misses no step, and isn't woken for nothing.
@@ -270,19 +386,18 @@ pub spec fn Resource.late_ticks_so_far(self) -> Int {
 }
 
 // The ticks that will be late if nothing is called before this time.
-spec fn Resource.late_ticks_until(self, time: Int) -> Int {
-  since = @idle_since() else return 0
-  ticks_off_cheapest(@policy.levels, @level(), @clock - since, time - since)
+pub spec fn Resource.late_ticks_until(self, time: Int) -> Int {
+  spell = @spell else return 0
+  spell.ticks_due(@policy, spell.length + (time - @clock))
 }
 
 spec fn Resource.idle_rate(self) -> Int {
   if @spell is none { 0 } else { @policy.levels[@level()].holding }
 }
 
-// No step in this spell has been late or is overdue, and none would be early for this arrival.
+// No step in this spell has been late, and none would be early for this arrival.
 pub spec fn Resource.is_on_time_for(self, arrival: Int) -> Bool {
   @spell is some(spell)
     and spell.late_ticks == 0
-    and (@next_step_at() is not some(next) or next >= @clock)
-    and (@clock < arrival or (@clock == arrival and spell.taken == 0))
+    and (@clock < arrival or (@clock == arrival and not spell.has_just_stepped))
 }

@@ -2,13 +2,16 @@
 // no more than the planner's bill, and neither does the restart. A forecast can bring a step
 // forward, to where its restart is more than that bill, but only if the bound has room for it.
 
+part proofs/spell
+
 import hint
 import ./levels {
-  Level, Ticks, cheapest_keeps_pace, is_cheapest, is_no_worse, least_cost, least_cost_grows, ready,
+  Level, Ticks, is_cheapest, is_no_worse, least_cost, least_cost_grows, ready, spell_cost,
 }
 import ./policy {
-  Policy, Step, cheapest_until_next_step, has_whole_thresholds, holds_for_no_more_than_ready,
-  is_deeper, level_reached, shortest,
+  Policy, Step, cheapest_until_next_step, deeper_stays_ahead, has_whole_thresholds,
+  holds_for_no_more_than_ready, is_deeper, keeps_pace_until_next_step, later_steps_cost_more,
+  level_reached, more_steps_go_deeper, shortest,
 }
 
 // A sum of costs. It's wide enough to hold the largest price for the longest time.
@@ -40,57 +43,68 @@ pub data Spell {
 pub fn Spell.extend(edit self, policy: Policy, length: Ticks) {
   proved require @follows(policy) and length >= @length
   claim @follows(policy) and @length == length and @taken == old @taken
-  claim @holding == old @holding + @level(policy).holding * (length - old @length)
-  claim @late_ticks
-    == old @late_ticks
-      + ticks_off_cheapest(policy.levels, level_reached(policy.steps, @taken), old @length, length)
+  claim @expected_length == old @expected_length and @savings == old @savings
+  claim @has_just_stepped == (old @has_just_stepped and length == old @length)
+  claim @holding == (old self).holding_at(policy, length)
+  claim @late_ticks == old @late_ticks + (old self).ticks_due(policy, length)
+  claim @is_due_at(policy, length) == (old self).is_due_at(policy, length)
 
-  on_time_until = min(@next_step_at(policy) else length, length)
+  due_at = @next_step_at(policy)
+  on_time_until = min(due_at else length, length)
 
-  spec level = policy.level_after(@taken)
-  spec rate = policy.levels[level].holding
-  spec ready_rate = policy.levels[ready].holding
-  proof least_cost_grows(policy.levels, on_time_until, length)
+  spec before = self
+  proof ticks_due_start_at(self, policy, due_at, length)
+  prove if on_time_until > @length { not @is_due_at(policy, on_time_until - 1) }
+  prove if on_time_until < length { @is_due_at(policy, length) }
 
-  // The ticks that are on time cost no more than they add to the planner's bill.
-  prove rate * (on_time_until - @length)
-      <= least_cost(policy.levels, on_time_until) - least_cost(policy.levels, @length) by {
-    if on_time_until > @length {
-      // The level is still the cheapest at their end, so the planner's bill grew at least as fast.
-      cheapest_keeps_pace(policy.levels, level, @length, on_time_until)
-    }
-  }
-
-  // A late tick costs no more than a tick of staying ready.
-  prove rate * (length - on_time_until) <= ready_rate * (length - on_time_until) by {
-    holds_for_no_more_than_ready(policy, @taken)
-  }
-
-  // Nor does any other tick.
-  prove rate * (length - @length) <= ready_rate * (length - @length)
-
-  proof late_ticks_follow_next_step(policy, @taken, @length, length)
+  proof holding_keeps_bound(self, policy, on_time_until, length)
+  proof restart_stays_covered(self, policy, length)
 
   @holding += i128(@level(policy).holding) * (length - @length)
   @late_ticks += length - on_time_until
   if length > @length { @has_just_stepped = false }
   @length = length
+
+  proof late_ticks_leave_it_due(before, self, policy)
 }
 
 // Takes the steps that are due.
 pub fn Spell.step_down(edit self, policy: Policy) {
   proved require @follows(policy)
-  claim @follows(policy)
+  claim @follows(policy) and @taken >= old @taken
+  claim self == Spell {
+    ..old self,
+    taken: @taken,
+    has_just_stepped: old @has_just_stepped or @taken > old @taken,
+  }
+
+  claim every index, step in policy.steps {
+    (index < @taken)
+      == (index < old @taken or step.after <= @length or @is_early_choice(policy, step, @length))
+  }
+
+  claim (@taken > old @taken) == (old self).is_due_at(policy, @length)
+  claim not @is_due_at(policy, @length)
 
   var taken = max(@taken, policy.steps_due(@length))
   if @expected_length > @length { taken = @steps_affordable(policy, taken) }
+
+  spec before = self
+  prove every index, step in policy.steps {
+    (index < taken)
+      == (index < @taken or step.after <= @length or @is_early_choice(policy, step, @length))
+  }
+
   if taken > @taken { @has_just_stepped = true }
   @taken = taken
+
+  proof step_keeps_bound(before, self, policy)
 }
 
 // Returns the first length, from this one on, at which a step will be due.
 pub fn Spell.next_step_at(self, policy: Policy) -> Ticks? {
   proved require @follows(policy)
+  claim @is_first_due_at(policy, result)
 
   next = try policy.steps.get(@taken)
   if @length < next.after < @expected_length { return @first_affordable_at(policy, next) }
@@ -102,25 +116,62 @@ pub fn Spell.next_step_at(self, policy: Policy) -> Ticks? {
 // Counts the steps up to the last that can be taken early, given that this many are due anyway.
 fn Spell.steps_affordable(self, policy: Policy, due: Size) -> Size {
   proved require @follows(policy) and due <= policy.steps.size
+  claim due <= result <= policy.steps.size
+  claim every index in due..policy.steps.size {
+    (index < result) == @is_early_choice(policy, policy.steps[index], @length)
+  }
 
   hint.no_inline()
-  due + policy.steps[due..].partition_point(step => @can_take_early(policy, step, @length))
+  count = due + policy.steps[due..].partition_point(step => @can_take_early(policy, step, @length))
+
+  prove if count > due { @is_early_choice(policy, policy.steps[count - 1], @length) }
+  prove if count < policy.steps.size { not @is_early_choice(policy, policy.steps[count], @length) }
+  prove every index in due..policy.steps.size {
+    (index < count) == @is_early_choice(policy, policy.steps[index], @length)
+  } by {
+    if index < count - 1 {
+      earlier_steps_are_choices_too(self, policy, index, count - 1)
+    }
+
+    if index > count { earlier_steps_are_choices_too(self, policy, count, index) }
+  }
+
+  count
 }
 
 // Returns the first length at which the next step can be taken early, or else its usual time.
 fn Spell.first_affordable_at(self, policy: Policy, next: Step) -> Ticks {
   proved require @follows(policy) and policy.steps.get(@taken) == next and @length < next.after
+  claim @length <= result <= next.after
+  claim every length in @length..next.after {
+    @is_early_choice(policy, next, length) == (length >= result)
+  }
 
   hint.no_inline()
-  @length + (next.after - @length).partition_point(
-    wait => not @can_take_early(policy, next, @length + wait)
-  )
+  usual_wait = next.after - @length
+  first =
+    @length + usual_wait.partition_point(wait => not @can_take_early(policy, next, @length + wait))
+
+  prove if first > @length { not @is_early_choice(policy, next, first - 1) }
+  prove if first < next.after { @is_early_choice(policy, next, first) }
+  prove every length in @length..next.after {
+    @is_early_choice(policy, next, length) == (length >= first)
+  } by {
+    if length < first {
+      stays_a_choice(self, policy, length, first - 1)
+    } else {
+      stays_a_choice(self, policy, first, length)
+    }
+  }
+
+  first
 }
 
 // Whether a step leads no deeper than the goal, and will be affordable once the spell has reached
 // this length in its current level.
 fn Spell.can_take_early(self, policy: Policy, step: Step, length: Ticks) -> Bool {
   proved require @follows(policy) and step.level < policy.levels.size and length >= @length
+  claim result == @is_early_choice(policy, step, length)
 
   if step.after >= @expected_length { return false }
 
@@ -138,21 +189,20 @@ fn Spell.can_take_early(self, policy: Policy, step: Step, length: Ticks) -> Bool
 pub fn Spell.restart(self, policy: Policy) -> Total {
   proved require @follows(policy)
   claim result == policy.levels[level_reached(policy.steps, @taken)].restart
-  claim result
-    <= least_cost(policy.levels, @length)
+  claim @holding + result
+    <= @budget(policy, @length)
       + if @would_end_early(policy) { policy.levels[ready].holding } else { 0 }
-  claim if has_whole_thresholds(policy) { result <= least_cost(policy.levels, @length) }
+  claim if has_whole_thresholds(policy) and @is_usual(policy) {
+    result <= least_cost(policy.levels, @length)
+  }
 
-  // The level was the cheapest for some spell that's at most one tick longer than this one.
+  // The level was the cheapest for some spell, whose bill includes this restart.
   spec entered = shortest(policy.steps, @taken)
   prove is_cheapest(policy.levels, policy.level_after(@taken), u64(entered))
-
-  // That spell's bill includes this restart, and one more tick adds at most a tick of staying
-  // ready.
-  proof least_cost_grows(policy.levels, min(entered, @length), max(entered, @length))
+  proof if entered <= @length { restart_is_in_the_bill(policy, @taken, @length) }
 
   // At a whole threshold it ties with the level before it, which is the cheapest for this spell.
-  prove if entered > @length {
+  prove if entered == @length + 1 {
     is_cheapest(policy.levels, level_reached(policy.steps, @taken - 1), @length)
   }
 
@@ -167,13 +217,7 @@ pub fn Spell.would_end_early(self, policy: Policy) -> Bool {
     == (@has_just_stepped
       and is_too_deep(policy.levels, level_reached(policy.steps, @taken), @length))
 
-  // The level before a step is the cheapest up to the step's own tick, and this one is after that.
-  spec level = level_reached(policy.steps, @taken)
-  spec entered = shortest(policy.steps, @taken)
-  proof cheapest_until_next_step(policy, @taken, entered)
-  prove if @taken > 0 and entered > @length { is_too_deep(policy.levels, level, @length) } by {
-    cheapest_until_next_step(policy, @taken - 1, @length)
-  }
+  proof too_deep_until_entered(policy, @taken, @length)
 
   @has_just_stepped and @taken > 0 and policy.steps[@taken - 1].after >= @length
 }
@@ -184,30 +228,79 @@ pub fn Spell.level(self, policy: Policy) -> Level {
   policy.levels[policy.level_after(@taken)]
 }
 
-// No step was taken before it was due, and the holding has cost no more than the planner's bill,
-// apart from the late ticks.
+// The claims are written in terms of these definitions.
+
+// The holding has cost no more than the planner's bill, apart from the late ticks. If the level is
+// ahead of the planner's, the budget covers its restart, both now and at the next tick.
 pub spec fn Spell.follows(self, policy: Policy) -> Bool {
   ready_holding = policy.levels[ready].holding
+  entered = shortest(policy.steps, @taken)
   @taken <= policy.steps.size
-    and shortest(policy.steps, @taken) <= @length + 1
     and @late_ticks <= @length
     and @holding <= ready_holding * @length
     and @holding <= least_cost(policy.levels, @length) + ready_holding * @late_ticks
+    and (entered <= @length
+      or @holding + @prices(policy).restart
+        <= @budget(policy, @length) + if @has_just_stepped { ready_holding } else { 0 })
+    and (entered <= @length + 1
+      or @holding + @prices(policy).holding + @prices(policy).restart
+        <= @budget(policy, @length + 1))
 }
 
-// These define a late tick and an early step by the levels' prices alone, and not by the steps.
+// Nothing is expected, and no step was taken before its usual tick.
+pub spec fn Spell.is_usual(self, policy: Policy) -> Bool {
+  @expected_length == 0
+    and shortest(policy.steps, @taken) <= @length + if @has_just_stepped { 1 } else { 0 }
+}
 
-// Counts the ticks of a spell, in `from..to`, for which this level isn't the cheapest.
-pub spec fn ticks_off_cheapest(levels: [Level], index: Int, from: Int, to: Int) -> Int {
-  decreases to - from
+spec fn Spell.prices(self, policy: Policy) -> Level {
+  policy.levels.get(level_reached(policy.steps, @taken)) else policy.levels[ready]
+}
 
-  if to <= from { return 0 }
-  ticks_off_cheapest(levels, index, from, to - 1)
-    + if is_cheapest(levels, index, to) { 0 } else { 1 }
+// The holding cost once the spell has reached this length in its current level.
+pub spec fn Spell.holding_at(self, policy: Policy, length: Int) -> Int {
+  @holding + @prices(policy).holding * (length - @length)
+}
+
+// The most that the spell may cost if it ends at this length, with no more slips.
+pub spec fn Spell.budget(self, policy: Policy, length: Int) -> Int {
+  @savings + 2 * least_cost(policy.levels, length) + policy.levels[ready].holding * @late_ticks
+}
+
+pub spec fn Spell.is_early_choice(self, policy: Policy, step: Step, length: Int) -> Bool {
+  opaque
+
+  level = policy.levels.get(step.level) else return false
+  paid = @holding_at(policy, length) + level.restart
+  step.after < @expected_length
+    and paid <= @budget(policy, length) + policy.levels[ready].holding
+    and paid + level.holding <= @budget(policy, length + 1)
+}
+
+// If the spell reached this length in its current level, `step_down` would move it.
+pub spec fn Spell.is_due_at(self, policy: Policy, length: Int) -> Bool {
+  policy.steps.get(@taken) is some(next)
+    and (next.after <= length or @is_early_choice(policy, next, length))
+}
+
+pub spec fn Spell.is_first_due_at(self, policy: Policy, first: Ticks?) -> Bool {
+  (first is not some(due) or due >= @length) and every length: Ticks {
+    if length >= @length {
+      @is_due_at(policy, length) == (first is some(due) and length >= due)
+    }
+  }
+}
+
+// Counts the ticks in which a step is due, from now until the spell has this length.
+pub spec fn Spell.ticks_due(self, policy: Policy, length: Int) -> Int {
+  decreases length - @length
+
+  if length <= @length { return 0 }
+  @ticks_due(policy, length - 1) + if @is_due_at(policy, length - 1) { 1 } else { 0 }
 }
 
 // A spell of this length would have been better spent in a shallower level. One of no length
-// belongs in the ready level.
+// belongs in the ready level. This goes by the levels' prices alone, and not by the steps.
 pub spec fn is_too_deep(levels: [Level], index: Int, length: Int) -> Bool {
   0 <= index < levels.size
     and if length == 0 {
@@ -217,19 +310,4 @@ pub spec fn is_too_deep(levels: [Level], index: Int, length: Int) -> Bool {
         is_deeper(levels[index], other) and not is_no_worse(levels[index], other, length)
       }
     }
-}
-
-// The ticks for which a level isn't the cheapest are those from its next step on.
-proof fn late_ticks_follow_next_step(policy: Policy, taken: Size, from: Ticks, to: Ticks) {
-  require taken <= policy.steps.size and shortest(policy.steps, taken) <= from + 1 and from <= to
-
-  claim ticks_off_cheapest(policy.levels, level_reached(policy.steps, taken), from, to)
-    == if policy.steps.get(taken) is some(next) { max(to - max(next.after, from), 0) } else { 0 }
-
-  decreases to
-
-  if from < to {
-    late_ticks_follow_next_step(policy, taken, from, to - 1)
-    cheapest_until_next_step(policy, taken, to)
-  }
 }

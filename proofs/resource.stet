@@ -1,0 +1,102 @@
+// The lemmas that resource.stet uses.
+
+part of resource
+
+// Without forecasts, a step is due just when the level wouldn't be the cheapest if the spell ended
+// with that tick. So those are the ticks that count as late.
+pub proof fn usually_due_when_not_cheapest(resource: Resource, time: Ticks) {
+  require not resource.has_forecasts() and time >= resource.clock
+
+  claim resource.is_due_at(time)
+    == (resource.idle_since() is some(since)
+      and not is_cheapest(resource.policy.levels, resource.level(), time - since + 1))
+
+  if resource.spell is some(spell) {
+    spec length = spell.length + (time - resource.clock)
+    cheapest_until_next_step(resource.policy, spell.taken, length + 1)
+    if resource.policy.steps.get(spell.taken) is some(next) {
+      unfold spell.is_early_choice(resource.policy, next, length)
+    }
+  }
+}
+
+// Without forecasts, it can be too deep only in the tick that it stepped. So every arrival that
+// finds it too deep counts as an early step.
+pub proof fn usually_too_deep_only_at_a_step(resource: Resource, time: Ticks) {
+  require not resource.has_forecasts() and time >= resource.clock
+
+  claim if resource.idle_since() is some(since)
+      and is_too_deep(resource.policy.levels, resource.level(), time - since) {
+    resource.has_just_stepped() and time == resource.clock
+  }
+
+  if resource.spell is some(spell) {
+    too_deep_until_entered(resource.policy, spell.taken, spell.length + (time - resource.clock))
+  }
+}
+
+pub proof fn nothing_is_late_before(resource: Resource, ask_again_at: Ticks?, time: Ticks) {
+  require resource.is_time_to_ask(ask_again_at)
+    and resource.clock <= time <= (ask_again_at else time)
+
+  claim resource.late_ticks_until(time) == 0
+
+  decreases time
+
+  if time > resource.clock {
+    nothing_is_late_before(resource, ask_again_at, time - 1)
+    prove not resource.is_due_at(time - 1)
+  }
+}
+
+proof fn steps_lead_to_deepest_choice(resource: Resource, spell: Spell, before: Size) {
+  spec policy = resource.policy
+
+  require resource.spell == spell and before <= spell.taken
+  require every index, step in policy.steps {
+    (index < spell.taken)
+      == (index < before
+        or step.after <= spell.length
+        or spell.is_early_choice(policy, step, spell.length))
+  }
+
+  claim resource.is_in_deepest_choice(policy.level_after(before))
+
+  spec usual = policy.steps_due(spell.length)
+  prove usual <= spell.taken by {
+    if usual > 0 { prove policy.steps[usual - 1].after <= spell.length }
+  }
+
+  if before < spell.taken { more_steps_go_deeper(policy, before, spell.taken) }
+  if usual < spell.taken { more_steps_go_deeper(policy, usual, spell.taken) }
+  prove every index, step in policy.steps {
+    if resource.forecast_allows(step.level) { resource.is_as_deep_as(step.level) }
+  } by {
+    choices_are_what_is_allowed(resource, spell, index)
+    if index + 1 < spell.taken { more_steps_go_deeper(policy, index + 1, spell.taken) }
+  }
+
+  if spell.taken > max(before, usual) {
+    choices_are_what_is_allowed(resource, spell, spell.taken - 1)
+    prove resource.forecast_allows(resource.level())
+  }
+
+  unfold resource.is_in_deepest_choice(policy.level_after(before))
+}
+
+// The spell's own test agrees with the one over all the spells, though its savings stop at what's
+// ample.
+proof fn choices_are_what_is_allowed(resource: Resource, spell: Spell, index: Size) {
+  require resource.spell == spell and index < resource.policy.steps.size
+
+  spec step = resource.policy.steps[index]
+
+  claim spell.is_early_choice(resource.policy, step, spell.length)
+    == resource.forecast_allows(step.level)
+
+  too_deep_until_entered(resource.policy, index + 1, spell.expected_length)
+  least_cost_grows(resource.policy.levels, 0, spell.length)
+  least_cost_grows(resource.policy.levels, spell.length, spell.length + 1)
+  unfold spell.is_early_choice(resource.policy, step, spell.length)
+  unfold resource.forecast_allows(step.level)
+}

@@ -1,0 +1,185 @@
+// The lemmas that spell.stet uses.
+
+part of spell
+
+// A level is too deep for just the spells that end before the usual rule would enter it.
+pub proof fn too_deep_until_entered(policy: Policy, taken: Size, length: Ticks) {
+  require taken <= policy.steps.size
+
+  spec index = level_reached(policy.steps, taken)
+  spec entered = shortest(policy.steps, taken)
+
+  claim is_too_deep(policy.levels, index, length) == (length < entered)
+
+  cheapest_until_next_step(policy, taken, entered)
+  if length < entered {
+    more_steps_go_deeper(policy, 0, taken)
+
+    // The planner's level is an earlier one.
+    if length > 0 {
+      spec fewer = policy.steps_due(length - 1)
+      more_steps_go_deeper(policy, fewer, taken)
+      cheapest_until_next_step(policy, fewer, length)
+      spec best = policy.levels[level_reached(policy.steps, fewer)]
+      prove is_no_worse(best, policy.levels[index], length)
+      prove not is_no_worse(policy.levels[index], best, length)
+    }
+  } else {
+    prove every other in policy.levels {
+      if is_deeper(policy.levels[index], other) and length > 0 {
+        is_no_worse(policy.levels[index], other, length)
+      }
+    } by {
+      if entered > 0 {
+        deeper_stays_ahead(policy.levels[index], other, entered, length)
+      }
+    }
+  }
+}
+
+// The level was the cheapest for a spell that's no longer than this, whose bill has its restart.
+proof fn restart_is_in_the_bill(policy: Policy, taken: Size, length: Int) {
+  require taken <= policy.steps.size and shortest(policy.steps, taken) <= length
+
+  claim policy.levels[level_reached(policy.steps, taken)].restart
+    <= least_cost(policy.levels, length)
+
+  cheapest_until_next_step(policy, taken, shortest(policy.steps, taken))
+  least_cost_grows(policy.levels, shortest(policy.steps, taken), length)
+}
+
+pub proof fn ticks_due_start_at(spell: Spell, policy: Policy, first: Ticks?, length: Ticks) {
+  require spell.is_first_due_at(policy, first) and length >= spell.length
+
+  claim spell.ticks_due(policy, length) == if first is some(due) { max(length - due, 0) } else { 0 }
+
+  decreases length
+
+  if length > spell.length { ticks_due_start_at(spell, policy, first, length - 1) }
+}
+
+proof fn holding_keeps_bound(spell: Spell, policy: Policy, on_time_until: Ticks, length: Ticks) {
+  require spell.follows(policy) and spell.length <= on_time_until <= length
+  require on_time_until == spell.length or not spell.is_due_at(policy, on_time_until - 1)
+
+  spec rate = spell.prices(policy).holding
+  spec ready_rate = policy.levels[ready].holding
+
+  claim spell.holding_at(policy, length) <= ready_rate * length
+  claim spell.holding_at(policy, length)
+    <= least_cost(policy.levels, length)
+      + ready_rate * (spell.late_ticks + (length - on_time_until))
+
+  // The ticks that are on time cost no more than they add to the planner's bill.
+  if on_time_until > spell.length {
+    keeps_pace_until_next_step(policy, spell.taken, spell.length, on_time_until)
+  }
+
+  // A late tick costs no more than a tick of staying ready, and nor does any other.
+  least_cost_grows(policy.levels, on_time_until, length)
+  holds_for_no_more_than_ready(policy, spell.taken)
+  prove rate * (length - on_time_until) <= ready_rate * (length - on_time_until)
+  prove rate * (length - spell.length) <= ready_rate * (length - spell.length)
+}
+
+// While the level is ahead of the planner's, the budget grows faster than the holding cost.
+proof fn restart_stays_covered(spell: Spell, policy: Policy, length: Ticks) {
+  require spell.follows(policy) and length >= spell.length
+
+  spec entered = shortest(policy.steps, spell.taken)
+  spec restart = spell.prices(policy).restart
+
+  claim if spell.length < length < entered {
+    spell.holding_at(policy, length) + restart <= spell.budget(policy, length)
+  }
+
+  claim if length + 1 < entered {
+    spell.holding_at(policy, length + 1) + restart <= spell.budget(policy, length + 1)
+  }
+
+  if spell.length < length < entered {
+    keeps_pace_until_next_step(policy, spell.taken, spell.length + 1, length)
+  }
+
+  if length + 1 < entered {
+    keeps_pace_until_next_step(policy, spell.taken, spell.length + 1, length + 1)
+  }
+}
+
+// Late ticks only add to the budget.
+proof fn late_ticks_leave_it_due(before: Spell, after: Spell, policy: Policy) {
+  require after.taken == before.taken
+    and after.expected_length == before.expected_length
+    and after.savings == before.savings
+  require after.holding == before.holding_at(policy, after.length)
+  require after.late_ticks == before.late_ticks
+    or (after.late_ticks > before.late_ticks and before.is_due_at(policy, after.length))
+
+  claim after.is_due_at(policy, after.length) == before.is_due_at(policy, after.length)
+
+  if policy.steps.get(before.taken) is some(next) {
+    unfold before.is_early_choice(policy, next, after.length)
+    unfold after.is_early_choice(policy, next, after.length)
+  }
+}
+
+// A step that's due by the usual rule is paid for by the next tick's bill.
+proof fn step_keeps_bound(before: Spell, after: Spell, policy: Policy) {
+  require before.follows(policy) and before.taken <= after.taken <= policy.steps.size
+  require after == Spell {
+    ..before,
+    taken: after.taken,
+    has_just_stepped: before.has_just_stepped or after.taken > before.taken,
+  }
+
+  require after.taken == before.taken
+    or policy.steps[after.taken - 1].after <= before.length
+    or before.is_early_choice(policy, policy.steps[after.taken - 1], before.length)
+
+  claim after.follows(policy)
+  claim every step in policy.steps {
+    after.is_early_choice(policy, step, after.length)
+      == before.is_early_choice(policy, step, after.length)
+  } by {
+    unfold before.is_early_choice(policy, step, after.length)
+    unfold after.is_early_choice(policy, step, after.length)
+  }
+
+  if after.taken > before.taken {
+    if policy.steps[after.taken - 1].after <= before.length {
+      restart_is_in_the_bill(policy, after.taken, before.length + 1)
+      least_cost_grows(policy.levels, before.length, before.length + 1)
+    } else {
+      unfold before.is_early_choice(policy, policy.steps[after.taken - 1], before.length)
+    }
+  }
+}
+
+// These two are why the searches can be binary.
+
+proof fn earlier_steps_are_choices_too(spell: Spell, policy: Policy, earlier: Size, later: Size) {
+  require earlier < later < policy.steps.size
+
+  claim if spell.is_early_choice(policy, policy.steps[later], spell.length) {
+    spell.is_early_choice(policy, policy.steps[earlier], spell.length)
+  }
+
+  later_steps_cost_more(policy, earlier, later)
+  unfold spell.is_early_choice(policy, policy.steps[later], spell.length)
+  unfold spell.is_early_choice(policy, policy.steps[earlier], spell.length)
+}
+
+proof fn stays_a_choice(spell: Spell, policy: Policy, shorter: Ticks, longer: Ticks) {
+  require spell.taken < policy.steps.size and shorter <= longer < policy.steps[spell.taken].after
+
+  spec next = policy.steps[spell.taken]
+
+  claim if spell.is_early_choice(policy, next, shorter) {
+    spell.is_early_choice(policy, next, longer)
+  }
+
+  keeps_pace_until_next_step(policy, spell.taken, shorter, longer)
+  keeps_pace_until_next_step(policy, spell.taken, shorter + 1, longer + 1)
+  unfold spell.is_early_choice(policy, next, shorter)
+  unfold spell.is_early_choice(policy, next, longer)
+}
