@@ -2,15 +2,24 @@
 // proofs, and users can't import it.
 import ./costs { Costs }
 import ./levels { Level, Ticks, least_cost }
-import ./policy { Policy, is_deeper }
+import ./policy { Advice, Policy, is_deeper }
 import ./resource { Resource, nothing_is_late_before }
 
 // The resource is in use for `busy` ticks, and then nothing arrives for `idle` ticks.
-pub data Visit { busy: Ticks, idle: Ticks }
+pub data Visit {
+  busy: Ticks,
+  idle: Ticks,
+  while_busy: List<Forecast> = [],
+  while_idle: List<Forecast> = [],
+}
+
+// Its times are on the resource's clock, and it's left out if it's made out of turn. If a step is
+// due in the same tick, `follows_step` says which comes first.
+pub data Forecast { made_at: Ticks, expected_at: Ticks, follows_step: Bool = false }
 
 // The main promise. Over any sequence of arrivals, a caller who's on time pays at most twice what
-// the planner does.
-pub fn serve_on_time(policy: Policy, visits: [Visit]) -> Costs {
+// the planner does, however wrong the forecasts are.
+pub fn serve_on_time(policy: Policy, visits: [Visit], learns: Bool = false) -> Costs {
   proved require visits.sum(visit => visit.busy + visit.idle) <= Int.max_value()
   claim succeeds
     and result.holding + result.restart
@@ -23,20 +32,33 @@ pub fn serve_on_time(policy: Policy, visits: [Visit]) -> Costs {
   claim succeeds and result.planner == visits.sum(visit => least_cost(policy.levels, visit.idle))
   claim terminates
 
-  var resource = Resource.new(policy)
+  var resource = if learns { Resource.learning(policy) } else { Resource.new(policy) }
   for index, visit in visits {
     invariant resource.costs.planner
       == visits[..index].sum(done => least_cost(policy.levels, done.idle))
 
     start = resource.clock + visit.busy
-    idle_on_time(edit resource, start, start + visit.idle)
+    forecast_while_busy(edit resource, start, visit.while_busy)
+    idle_on_time(edit resource, start, start + visit.idle, visit.while_idle)
   }
 
   resource.costs
 }
 
-// Being on time means asking again whenever told to, unless something has arrived by then.
-fn idle_on_time(edit resource: Resource, start: Ticks, arrival: Ticks) {
+fn forecast_while_busy(edit resource: Resource, end: Ticks, forecasts: [Forecast]) {
+  proved require resource.idle_since() is none and resource.clock <= end
+  claim succeeds and resource.idle_since() is none and resource.clock <= end
+  claim resource.policy == old resource.policy and resource.costs == old resource.costs
+
+  for forecast in forecasts {
+    if resource.clock <= forecast.made_at <= end {
+      _ = resource.forecast(forecast.made_at, forecast.expected_at)
+    }
+  }
+}
+
+// Takes the resource through one spell.
+fn idle_on_time(edit resource: Resource, start: Ticks, arrival: Ticks, forecasts: [Forecast]) {
   proved require resource.idle_since() is none and resource.clock <= start <= arrival
   claim succeeds
   claim resource.policy == old resource.policy and resource.idle_since() is none
@@ -49,17 +71,72 @@ fn idle_on_time(edit resource: Resource, start: Ticks, arrival: Ticks) {
     == old resource.costs.planner + least_cost(resource.policy.levels, arrival - start)
 
   var advice = resource.release(start)
-  while advice.ask_again_at is some(next) and next < arrival {
-    invariant resource.idle_since() == start and resource.is_time_to_ask(advice.ask_again_at)
-    invariant resource.is_on_time_for(arrival)
-    decreases arrival - (advice.ask_again_at else arrival).clamp(0, arrival)
+  for forecast in forecasts {
+    invariant resource.policy == old resource.policy and resource.costs == old resource.costs
+    invariant is_waiting(resource, advice, start, arrival)
 
-    proof nothing_is_late_before(resource, advice.ask_again_at, next)
-    advice = resource.advise(next)
+    if resource.clock <= forecast.made_at <= arrival {
+      advice = forecast_on_time(edit resource, advice, start, arrival, forecast)
+    }
   }
 
+  advice = wait_until(edit resource, advice, start, arrival, arrival)
   proof nothing_is_late_before(resource, advice.ask_again_at, arrival)
   _ = resource.arrive(arrival)
+}
+
+fn forecast_on_time(
+  edit resource: Resource,
+  advice: Advice,
+  start: Ticks,
+  arrival: Ticks,
+  forecast: Forecast,
+) -> Advice {
+  proved require is_waiting(resource, advice, start, arrival)
+    and resource.clock <= forecast.made_at <= arrival
+  claim succeeds and is_waiting(resource, result, start, arrival)
+  claim resource.policy == old resource.policy and resource.costs == old resource.costs
+
+  now = forecast.made_at
+  end = if forecast.follows_step and now < arrival { now + 1 } else { now }
+  latest = wait_until(edit resource, advice, start, arrival, end)
+  proof nothing_is_late_before(resource, latest.ask_again_at, now)
+  resource.forecast(now, forecast.expected_at)
+}
+
+// Being on time means asking again whenever told to, unless something has arrived by then.
+fn wait_until(
+  edit resource: Resource,
+  advice: Advice,
+  start: Ticks,
+  arrival: Ticks,
+  end: Ticks,
+) -> Advice {
+  proved require is_waiting(resource, advice, start, arrival) and end <= arrival
+  claim succeeds
+    and is_waiting(resource, result, start, arrival)
+    and (result.ask_again_at else end) >= end
+  claim resource.clock == old resource.clock or resource.clock < end
+  claim resource.policy == old resource.policy and resource.costs == old resource.costs
+
+  var latest = advice
+  while latest.ask_again_at is some(next) and next < end {
+    invariant is_waiting(resource, latest, start, arrival)
+    invariant resource.clock == old resource.clock or resource.clock < end
+    decreases end - (latest.ask_again_at else end).clamp(0, end)
+
+    proof nothing_is_late_before(resource, latest.ask_again_at, next)
+    latest = resource.advise(next)
+  }
+
+  latest
+}
+
+// The resource has been on time since the start of this spell, and this is its latest advice.
+spec fn is_waiting(resource: Resource, advice: Advice, start: Ticks, arrival: Ticks) -> Bool {
+  resource.idle_since() == start
+    and resource.is_on_time_for(arrival)
+    and resource.is_time_to_ask(advice.ask_again_at)
 }
 
 pub type Call = release(Ticks) | advise(Ticks) | arrive(Ticks) | forecast(Ticks, Ticks)

@@ -1,4 +1,4 @@
-import ./helpers { Modest, SmallLevels, levels_of, plain_level, plain_planner_cost }
+import ./helpers { Modest, Small, SmallLevels, levels_of, plain_level, plain_planner_cost }
 
 fn spells_of(lengths: [Int]) -> List<Visit> { lengths.map(idle => Visit { busy: 1, idle }) }
 
@@ -31,4 +31,32 @@ test "an on-time caller pays at most double" (small: SmallLevels, lengths: List<
   costs = serve_on_time(Policy.new(levels), lengths.map(idle => Visit { busy: 0, idle }))
   expect costs.total() == paid and costs.planner == best
   expect paid <= 2 * best
+}
+
+test "an on-time caller pays at most double, whatever is forecast" (
+  small: SmallLevels,
+  learns: Bool,
+  spells: List<(Modest, List<(Small, Modest, Bool)>)>,
+) {
+  var visits = List<Visit>(), start = 0
+  for (idle, guesses) in spells {
+    forecasts = guesses.map(((wait, length, follows_step)) => Forecast {
+      made_at: start + wait,
+      expected_at: start + length,
+      follows_step,
+    })
+
+    visits.push(Visit { busy: 0, idle, while_idle: forecasts })
+    start += idle
+  }
+
+  costs = serve_on_time(Policy.new(small.list()), visits, learns)
+  expect costs.total() <= 2 * costs.planner
+}
+
+test "one wrong forecast can spend all that was saved" {
+  policy = Policy.new(levels_of([(1, 0), (0, 100)]))
+  wrong = Visit { busy: 0, idle: 1, while_busy: [Forecast { made_at: 99, expected_at: 1000 }] }
+  costs = serve_on_time(policy, [Visit { busy: 0, idle: 99 }, wrong])
+  expect costs.total() == 99 + 100 and costs.planner == 99 + 1
 }
