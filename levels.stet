@@ -50,6 +50,17 @@ pub spec fn least_cost(levels: [Level], length: Int) -> Int {
   min(least_cost(levels[..levels.size - 1], length), spell_cost(last, length))
 }
 
+// The prices of the planner's level for a spell of this length.
+pub spec fn best_level(levels: [Level], length: Int) -> Level {
+  claim every level in levels { is_no_worse(result, level, length) }
+  claim levels.size == 0 or any level in levels { level == result }
+
+  last = levels.last() else return Level { holding: 0, restart: 0 }
+  if levels.size == 1 { return last }
+  earlier = best_level(levels[..levels.size - 1], length)
+  if is_no_worse(earlier, last, length) { earlier } else { last }
+}
+
 pub spec fn is_no_worse(level: Level, other: Level, length: Int) -> Bool {
   spell_cost(level, length) < spell_cost(other, length)
     or (spell_cost(level, length) == spell_cost(other, length) and level.restart <= other.restart)

@@ -6,8 +6,8 @@
 // those levels, so it's no more than the bill either.
 
 import ./levels {
-  Level, Ticks, cheapest, cheapest_keeps_pace, is_cheapest, is_listed_first, is_no_worse,
-  least_cost, ready, spell_cost,
+  Level, Ticks, best_level, cheapest, cheapest_keeps_pace, is_cheapest, is_listed_first,
+  is_no_worse, least_cost, ready, spell_cost,
 }
 
 // Once a resource has been idle for `after` ticks, it moves to the level at position `level`.
@@ -263,6 +263,21 @@ pub proof fn cheapest_until_next_step(policy: Policy, taken: Size, length: Int) 
       length,
     )
   }
+}
+
+// The steps that are due in a spell's last tick lead to the planner's level for it.
+pub proof fn steps_reach_best_level(policy: Policy, last_tick: Ticks) {
+  spec taken = policy.steps_due(last_tick)
+
+  claim policy.levels[level_reached(policy.steps, taken)]
+    == best_level(policy.levels, last_tick + 1)
+
+  cheapest_until_next_step(policy, taken, last_tick + 1)
+  prove is_no_worse(
+    policy.levels[level_reached(policy.steps, taken)],
+    best_level(policy.levels, last_tick + 1),
+    last_tick + 1,
+  )
 }
 
 // Once a deeper level has caught up with another, it's cheaper for every longer spell.

@@ -1,9 +1,13 @@
 // The package's promises that take more than one call to state. This file is only here for its
 // proofs, and users can't import it.
 import ./costs { Costs }
-import ./levels { Level, Ticks, least_cost }
+import ./levels { Level, Ticks, best_level, least_cost }
 import ./policy { Advice, Policy, is_deeper }
-import ./resource { Resource, nothing_is_late_before }
+import ./resource {
+  Resource, advice_is_not_too_deep, is_deep_enough_until_due, nothing_is_late_before,
+  restart_is_no_more_than_planners,
+}
+import ./spell { is_too_deep }
 
 // The resource is in use for `busy` ticks, and then nothing arrives for `idle` ticks.
 pub data Visit {
@@ -70,8 +74,23 @@ fn idle_on_time(edit resource: Resource, start: Ticks, arrival: Ticks, forecasts
   claim resource.costs.planner
     == old resource.costs.planner + least_cost(resource.policy.levels, arrival - start)
 
+  // If work doesn't come before it's expected, the spell costs no more than it would without
+  // forecasts. What's expected at the start was either learned or forecast while in use.
+  spec usual = old resource.costs.total() + usual_cost(old resource.policy.levels, arrival - start)
+  spec starts_safe = (old resource).expected_length(start) <= arrival - start
+
+  claim if starts_safe and none_is_after(forecasts, arrival) { resource.costs.total() <= usual }
+  claim if not (old resource).has_forecasts() and forecasts.size == 0 {
+    resource.costs.total() == usual
+  }
+
   var advice = resource.release(start)
-  for forecast in forecasts {
+  for index, forecast in forecasts {
+    invariant if starts_safe and none_is_after(forecasts, arrival) {
+      is_safe(resource, start, arrival)
+    }
+
+    invariant if index == 0 { resource.has_forecasts() == (old resource).has_forecasts() }
     invariant resource.policy == old resource.policy and resource.costs == old resource.costs
     invariant is_waiting(resource, advice, start, arrival)
 
@@ -81,7 +100,11 @@ fn idle_on_time(edit resource: Resource, start: Ticks, arrival: Ticks, forecasts
   }
 
   advice = wait_until(edit resource, advice, start, arrival, arrival)
-  proof nothing_is_late_before(resource, advice.ask_again_at, arrival)
+  proof waiting_costs_no_more_than_usual(resource, advice, start, arrival)
+  proof if is_safe(resource, start, arrival) {
+    restart_is_no_more_than_planners(resource, arrival - start)
+  }
+
   _ = resource.arrive(arrival)
 }
 
@@ -96,11 +119,14 @@ fn forecast_on_time(
     and resource.clock <= forecast.made_at <= arrival
   claim succeeds and is_waiting(resource, result, start, arrival)
   claim resource.policy == old resource.policy and resource.costs == old resource.costs
+  claim if is_safe(old resource, start, arrival) and forecast.expected_at <= arrival {
+    is_safe(resource, start, arrival)
+  }
 
   now = forecast.made_at
   end = if forecast.follows_step and now < arrival { now + 1 } else { now }
   latest = wait_until(edit resource, advice, start, arrival, end)
-  proof nothing_is_late_before(resource, latest.ask_again_at, now)
+  proof waiting_costs_no_more_than_usual(resource, latest, start, now)
   resource.forecast(now, forecast.expected_at)
 }
 
@@ -118,15 +144,22 @@ fn wait_until(
     and (result.ask_again_at else end) >= end
   claim resource.clock == old resource.clock or resource.clock < end
   claim resource.policy == old resource.policy and resource.costs == old resource.costs
+  claim resource.has_forecasts() == (old resource).has_forecasts()
+  claim if is_safe(old resource, start, arrival) { is_safe(resource, start, arrival) }
 
   var latest = advice
   while latest.ask_again_at is some(next) and next < end {
     invariant is_waiting(resource, latest, start, arrival)
     invariant resource.clock == old resource.clock or resource.clock < end
+    invariant if is_safe(old resource, start, arrival) { is_safe(resource, start, arrival) }
     decreases end - (latest.ask_again_at else end).clamp(0, end)
 
-    proof nothing_is_late_before(resource, latest.ask_again_at, next)
+    spec before = resource
+    proof waiting_costs_no_more_than_usual(resource, latest, start, next)
     latest = resource.advise(next)
+    proof if is_safe(before, start, arrival) {
+      advice_is_not_too_deep(resource, before.level(), start, arrival - start)
+    }
   }
 
   latest
@@ -137,6 +170,59 @@ spec fn is_waiting(resource: Resource, advice: Advice, start: Ticks, arrival: Ti
   resource.idle_since() == start
     and resource.is_on_time_for(arrival)
     and resource.is_time_to_ask(advice.ask_again_at)
+    and keeps_up_with_usual(resource, start, resource.clock)
+}
+
+// By this time it will have paid no more than usual to hold, and just that if it has no forecasts.
+// And it's at least as deep as usual.
+spec fn keeps_up_with_usual(resource: Resource, start: Ticks, time: Ticks) -> Bool {
+  level = resource.policy.levels[resource.level()]
+  held =
+    resource.holding_so_far() - resource.costs.holding + level.holding * (time - resource.clock)
+  usual = usual_holding(resource.policy.levels, time - start)
+  (held == usual or (held < usual and resource.has_forecasts()))
+    and level.restart >= best_level(resource.policy.levels, time - start).restart
+}
+
+// Neither its level nor its goal is deeper than the planner's for this arrival.
+spec fn is_safe(resource: Resource, start: Ticks, arrival: Ticks) -> Bool {
+  resource.expected_length(start) <= arrival - start
+    and not is_too_deep(resource.policy.levels, resource.level(), arrival - start)
+}
+
+spec fn none_is_after(forecasts: [Forecast], arrival: Ticks) -> Bool {
+  every forecast in forecasts { forecast.expected_at <= arrival }
+}
+
+// What a spell costs an on-time caller who has no forecasts.
+spec fn usual_cost(levels: [Level], length: Int) -> Int {
+  usual_holding(levels, length) + best_level(levels, length).restart
+}
+
+spec fn usual_holding(levels: [Level], length: Int) -> Int {
+  if length <= 0 { return 0 }
+  usual_holding(levels, length - 1) + best_level(levels, length).holding
+}
+
+proof fn waiting_costs_no_more_than_usual(
+  resource: Resource,
+  advice: Advice,
+  start: Ticks,
+  time: Ticks,
+) {
+  require resource.idle_since() == start and resource.is_time_to_ask(advice.ask_again_at)
+  require keeps_up_with_usual(resource, start, resource.clock)
+  require resource.clock <= time <= (advice.ask_again_at else time)
+
+  claim keeps_up_with_usual(resource, start, time) and resource.late_ticks_until(time) == 0
+
+  decreases time
+
+  nothing_is_late_before(resource, advice.ask_again_at, time)
+  if time > resource.clock {
+    waiting_costs_no_more_than_usual(resource, advice, start, time - 1)
+    is_deep_enough_until_due(resource, start, time - 1)
+  }
 }
 
 pub type Call = release(Ticks) | advise(Ticks) | arrive(Ticks) | forecast(Ticks, Ticks)

@@ -60,3 +60,34 @@ test "one wrong forecast can spend all that was saved" {
   costs = serve_on_time(policy, [Visit { busy: 0, idle: 99 }, wrong])
   expect costs.total() == 99 + 100 and costs.planner == 99 + 1
 }
+
+// Each forecast is made some ticks into its spell, and falls some ticks short of the end.
+test "forecasts that aren't too late never cost more than none" (
+  small: SmallLevels,
+  spells: List<(Modest, List<(Small, Small)>)>,
+) {
+  var visits = List<Visit>(), start = 0
+  for (idle, guesses) in spells {
+    forecasts = guesses.map(((wait, short_by)) => Forecast {
+      made_at: start + wait,
+      expected_at: max(start + idle - short_by, 0),
+    })
+
+    visits.push(Visit { busy: 0, idle, while_idle: forecasts })
+    start += idle
+  }
+
+  policy = Policy.new(small.list())
+  without = visits.map(visit => Visit { busy: 0, idle: visit.idle })
+  expect serve_on_time(policy, visits).total() <= serve_on_time(policy, without).total()
+}
+
+test "learning never costs more, if spells don't get shorter" (
+  small: SmallLevels,
+  lengths: List<Modest>,
+) {
+  policy = Policy.new(small.list())
+  visits = spells_of(lengths.sorted().map(length => Int(length)))
+  expect serve_on_time(policy, visits, learns: true).total()
+    <= serve_on_time(policy, visits).total()
+}

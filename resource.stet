@@ -3,10 +3,10 @@
 part proofs/resource
 
 import ./costs { Costs, cannot_overflow }
-import ./levels { Level, Ticks, is_cheapest, least_cost, least_cost_grows, ready }
+import ./levels { Level, Ticks, best_level, is_cheapest, least_cost, least_cost_grows, ready }
 import ./policy {
   Advice, Policy, cheapest_until_next_step, has_whole_thresholds, is_deeper, level_reached,
-  more_steps_go_deeper, shortest,
+  more_steps_go_deeper, steps_reach_best_level,
 }
 import ./spell { Spell, ample_savings, is_too_deep, ticks_due_start_at, too_deep_until_entered }
 
@@ -323,7 +323,7 @@ pub spec fn Resource.expected_length(self, start: Int) -> Int {
 
 // Its level is the deepest of these: the one that it was in, the one that the usual rule gives, and
 // those among the policy's steps that a forecast allows.
-spec fn Resource.is_in_deepest_choice(self, previous: Size) -> Bool {
+pub spec fn Resource.is_in_deepest_choice(self, previous: Size) -> Bool {
   opaque
 
   spell = @spell else return false

@@ -49,6 +49,62 @@ pub proof fn nothing_is_late_before(resource: Resource, ask_again_at: Ticks?, ti
   }
 }
 
+// In a tick when nothing is due, the level is the usual one, or a deeper one if there are
+// forecasts.
+pub proof fn is_deep_enough_until_due(resource: Resource, since: Ticks, time: Ticks) {
+  require resource.idle_since() == since and time >= resource.clock and not resource.is_due_at(time)
+
+  spec level = resource.policy.levels[resource.level()]
+  spec usual = best_level(resource.policy.levels, time - since + 1)
+
+  claim level == usual or (resource.has_forecasts() and is_deeper(level, usual))
+
+  if resource.spell is some(spell) {
+    spec due = resource.policy.steps_due(time - since)
+    steps_reach_best_level(resource.policy, time - since)
+    if due < spell.taken { more_steps_go_deeper(resource.policy, due, spell.taken) }
+  }
+}
+
+// Advice is never too deep for a spell that outlasts both this tick and the forecast.
+pub proof fn advice_is_not_too_deep(
+  resource: Resource,
+  previous: Size,
+  since: Ticks,
+  length: Ticks,
+) {
+  spec policy = resource.policy
+
+  require resource.idle_since() == since and resource.is_in_deepest_choice(previous)
+  require resource.clock - since < length and resource.expected_length(since) <= length
+
+  claim is_too_deep(policy.levels, previous, length)
+    or not is_too_deep(policy.levels, resource.level(), length)
+
+  if resource.spell is some(spell) {
+    unfold resource.is_in_deepest_choice(previous)
+    unfold resource.forecast_allows(resource.level())
+    too_deep_until_entered(policy, spell.taken, length)
+    too_deep_until_entered(policy, spell.taken, spell.expected_length)
+    too_deep_until_entered(policy, policy.steps_due(spell.length), length)
+  }
+}
+
+pub proof fn restart_is_no_more_than_planners(resource: Resource, length: Ticks) {
+  spec policy = resource.policy
+
+  require not is_too_deep(policy.levels, resource.level(), length)
+
+  claim policy.levels[resource.level()].restart <= best_level(policy.levels, length).restart
+
+  if resource.spell is some(spell) and length > 0 {
+    spec due = policy.steps_due(length - 1)
+    too_deep_until_entered(policy, spell.taken, length)
+    steps_reach_best_level(policy, length - 1)
+    if spell.taken < due { more_steps_go_deeper(policy, spell.taken, due) }
+  }
+}
+
 proof fn steps_lead_to_deepest_choice(resource: Resource, spell: Spell, before: Size) {
   spec policy = resource.policy
 
