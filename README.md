@@ -2,7 +2,8 @@
 How long should something costly stay ready when nobody is using it? Describe its sleep levels, and
 doze says which one to occupy and when to ask again. Whatever the arrivals are, holding and
 restarting cost at most twice what they'd cost a planner who knew them all. Use it to power down a
-radio, or to retire warm containers.
+radio, or to retire warm containers. If the next arrival can be foreseen, it sleeps sooner, and the
+bound still holds when the forecast is wrong.
 
 Add it with `stet add DIR local/doze`, where DIR is this folder.
 
@@ -35,63 +36,153 @@ make it whole. The package reads no clock. For ticks of a millisecond, pass it
 | Call | What it does |
 |-|-|
 | `Policy.new(levels)` | Derives the thresholds, which are in `policy.steps`. It fails unless there's a first level that restarts for free. The others can be in any order. |
-| `policy.advise(idle_for)` | Gives the advice for a resource that has been idle that long, if you'd rather keep the state yourself. Its `ask_again_at` is counted from the start of the spell too. It takes a step that's due at once, even when `idle_for` is 0, so see to any work first. |
+| `policy.advise(idle_for)` | Gives the advice for a resource that has been idle that long, if you'd rather keep the state yourself. It knows nothing of forecasts. Its `ask_again_at` is counted from the start of the spell too. It takes a step that's due at once, even when `idle_for` is 0, so see to any work first. |
 | `Resource.new(policy)` | Follows one resource, which starts out ready and in use. |
+| `Resource.learning(policy)` | The same, for a resource that makes forecasts of its own. |
 | `resource.release(now)` | Says that all the work is done, and returns when to ask. Arrivals aren't counted, so if jobs overlap, call it only after the last one. |
+| `resource.forecast(now, expected_at)` | Says when work is next expected, and returns when to ask. Like `release`, it never steps down. |
 | `resource.advise(now)` | Returns the level to occupy and when to ask again. Asking early does no harm. |
 | `resource.arrive(now)` | Says that there's work, and returns the level to restart from. |
 | `resource.costs` | Has the `holding` and `restart` costs of the idle spells that have ended, their `total()`, and what the `planner` would have paid. A spell adds nothing to them until `arrive` ends it, however long it lasts. |
 
 A level is named by its position in your list. A call whose time goes backward fails, and changes
 nothing. `Policy.new` takes time in proportion to the levels times the steps, which is about 5 ms
-for a thousand of each. `advise` is a binary search, and `arrive` looks at each level once.
+for a thousand of each. The other calls are binary searches. With a forecast they search the ticks
+too, which takes about 12 µs for a thousand levels, at the largest prices and times.
+
+## Forecasts
+A resource whose work comes on a schedule would wait out every threshold each time, and pay double
+forever. If you know when work is next expected, say so:
+
+```stet
+fn radio_policy() -> Policy {
+  Policy.new([
+    Level { holding: 10, restart: 0 },
+    Level { holding: 4, restart: 30 },
+    Level { holding: 0, restart: 130 },
+  ])
+}
+
+test "a forecast lets the radio power down sooner" {
+  var radio = Resource.new(radio_policy())
+  _ = radio.release(0)
+  expect radio.forecast(0, 100) == Advice { level: 0, ask_again_at: 2 }  // It would have been 5.
+  expect radio.advise(2) == Advice { level: 1, ask_again_at: 19 }
+  expect radio.advise(19) == Advice { level: 2, ask_again_at: none }
+  _ = radio.arrive(100)
+  expect radio.costs.total() == 218  // It would have been 260.
+}
+```
+- Give a forecast while the resource is idle, or while it's in use, for the coming spell. Its answer
+  replaces any earlier time to ask again, so set your timer anew.
+- It lasts until the next arrival, even one during use, or until you give another. One that isn't
+  after `now` asks for nothing, and so withdraws the old one.
+- The *goal* is the planner's level for the whole spell, from its start to the expected time. The
+  resource moves toward it as soon as a step is *affordable*: the bound would hold over all its
+  spells, whether work came later in that tick or at the next one. So what one spell saves lets the
+  next one step sooner.
+- A forecast never delays a step or wakes the resource. If the work doesn't come, the usual steps
+  follow.
+
+### Learning
+If you don't know the schedule, let the resource learn it. Once three spells have ended, it expects
+each new one to last as long as the shortest of the last three, counting spells of no length. A
+forecast from you takes the place of that for its spell, even one that asks for nothing.
+
+```stet
+test "a radio learns that packets come every 100 ticks" {
+  var radio = Resource.learning(radio_policy()), totals = List<i128>()
+  for packet in [100, 200, 300, 400, 500, 600] {
+    var advice = radio.release(packet - 100)
+    while advice.ask_again_at is some(now) and now < packet { advice = radio.advise(now) }
+    _ = radio.arrive(packet)
+    totals.push(radio.costs.total())
+  }
+
+  // The spells cost 260, 260, 260, 218, 150 and 130, which is what the planner pays.
+  expect totals == [260, 520, 780, 998, 1148, 1278]
+}
+```
+
+### What a wrong forecast can cost
+If you act on time, and work never comes before it's expected, you pay no more than you would
+without forecasts. If it comes sooner, you may pay for a restart that you didn't need:
+
+```stet
+test "a wrong forecast costs more than none" {
+  var radio = Resource.new(radio_policy())
+  _ = radio.release(0)
+  _ = radio.forecast(0, 100)
+  _ = radio.advise(2)
+  _ = radio.arrive(3)
+  expect radio.costs.total() == 54 and radio.costs.planner == 30  // It would have been 30.
+}
+```
+Withdrawing a forecast doesn't undo a step that it has caused. And the bound is on the total, so one
+wrong forecast can spend what earlier spells saved. After those six spells, the learning radio turns
+off at once, and a spell of one tick would cost it 130 to the planner's 10. The total is still at
+most twice the planner's.
 
 ## The bound
-Each idle tick is spent in the level that would be cheapest if the spell ended with that tick. So
-the threshold between two levels is the difference in their restart costs over the difference in
-their holding costs, rounded down.
+The *usual rule* spends each idle tick in the level that would be cheapest if the spell ended with
+that tick. So the threshold between two levels is the difference in their restart costs over the
+difference in their holding costs, rounded down.
 
 The bound assumes that stepping down is free, that any waiting is priced into `restart`, and that
 you **act on time**:
 - Call `advise` at `ask_again_at`. Each tick of delay is counted in `costs.late_ticks`.
-- If work arrives in that same tick, call `arrive` instead. If you'd already taken a step that fell
-  due in that tick, it's counted in `costs.early_steps`.
+- If work arrives in that same tick, call `arrive` instead. If the resource had already stepped in
+  that tick, and is deeper than the planner's level, it's counted in `costs.early_steps`.
 
-Each of those slips adds at most one tick of the ready level's holding cost to the bound.
+Each of those slips adds at most one tick of the ready level's holding cost to the bound. A wrong
+forecast is no slip in itself.
 
 On a real clock you can't always avoid an early step, since a timer fires as its tick begins and
 work may come later in that tick. That matters little if a tick of staying ready costs far less than
 any restart. If it costs more, you can pay many times what the planner does, so use shorter ticks.
-Early steps add nothing to the bound if no threshold in `policy.steps` had to be rounded, as in the
-example.
+Early steps add nothing to the bound if the resource uses no forecasts, and no threshold in
+`policy.steps` had to be rounded, as in the first example.
 
 ## What's proved
-These hold for any levels, prices and times.
+These hold for any levels, prices, times and forecasts. A resource is *without forecasts* if it
+doesn't learn, and has never been given one.
 
 **The bound**
 - Over any sequence of arrivals, a caller who acts on time pays at most twice what the planner does,
   in holding and restarts together (`serve_on_time` in proved.stet).
 - However a resource is called,
   `holding + restart <= 2 * planner + ready holding * (late_ticks + early_steps)`.
-- If no threshold had to be rounded, that holds without `early_steps`.
+- Without forecasts, if no threshold had to be rounded, that holds without `early_steps`.
+- If you act on time, a spell costs no more than it would without forecasts, so long as its work
+  doesn't come before any time that was expected during it (`idle_on_time` in proved.stet). That
+  includes what was expected at its release, and forecasts that were then replaced.
 - The planner picks the best level for each spell. No plan that changes level during a spell is
   cheaper, even if stepping up costs only the difference between two restart costs.
 
 **The advice**
-- In an idle spell, `advise` names the level that would be cheapest if the spell ended with this
-  tick. A tie goes to the level that's cheaper to restart, and then to the one that's listed first.
+- In an idle spell, `advise` names the deepest of these: the level that the resource is in, the one
+  that the usual rule gives, and any affordable one in `policy.steps` that's no deeper than the
+  goal. Without forecasts, that's the one that the usual rule gives.
+- In the usual rule, a tie goes to the level that's cheaper to restart, and then to the one that's
+  listed first.
+- A forecast sets the expected time for the current or the coming spell. `release` and `advise` keep
+  it, and `arrive` ends it.
 - Whatever calls an idle resource is given, it keeps its level or moves to one that's cheaper to
-  hold, until `arrive`. `release` never changes the level. In use, a resource stays ready.
-- `ask_again_at`, from `release` or `advise`, is the first tick from now on in which the level isn't
-  the cheapest. It's none if the resource is in use, or if no such tick fits in an Int. So it's
-  never in the past, you miss no step by waiting for it, and you aren't woken for nothing.
+  hold, until `arrive`. `release` and `forecast` never change the level. In use, a resource stays
+  ready.
+- `ask_again_at`, from `release`, `forecast` or `advise`, is the first tick from now on in which
+  asking would move the resource. It's none if the resource is in use, or if no such tick fits in an
+  Int. So it's never in the past, you miss no step by waiting for it, and you aren't woken for
+  nothing.
 
 **The costs**
 - Each idle tick and each restart is charged once, at the level that was occupied, and `total()` is
   the sum of the two. `planner`, `spells` and `idle_ticks` are exact.
-- `late_ticks` counts exactly the idle ticks that were spent in a level that wasn't the cheapest.
-- `early_steps` counts exactly the arrivals that found the resource too deep: a shallower level
-  would have been better for that spell, or it had left the ready level in a spell of no length.
+- `late_ticks` counts exactly the idle ticks in which asking would have moved the resource. Without
+  forecasts, those are the ticks in a level that wasn't the cheapest.
+- `early_steps` counts exactly the arrivals that found the resource too deep, in the very tick that
+  it stepped: a shallower level would have been better for that spell, or it had left the ready
+  level in a spell of no length.
 
 **Refusals and panics**
 - Levels are refused only as the table says, and a time only if it goes backward. Each refusal has
@@ -107,7 +198,9 @@ These hold for any levels, prices and times.
 - That a time or a price isn't negative is checked at run time, where you pass it in. A negative one
   panics there, and isn't a refusal that you can catch. `Ticks.of(n)` and `Price.of(n)` return none
   for one.
+- Working out the length that a learning resource expects is only tested. The rest holds whatever
+  length that is.
 - The wording of refusals, and the demo, are only tested. The running times above are only measured.
 
-The tests also compare the advice and all the costs with a model that goes tick by tick, for small
-prices and any order of calls.
+The tests also compare the advice and all the costs with models that go tick by tick, for small
+prices and any order of calls, with and without forecasts and learning.

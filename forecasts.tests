@@ -182,3 +182,9 @@ test "a learned length counts in full, even if it would end after the last tick"
   start = Int.max_value() - 20
   expect idle(edit radio, start, start + 20, none).moves == [(start + 2, 1), (start + 19, 2)]
 }
+
+test "once it has saved enough, a wrong guess costs the whole restart" {
+  var radio = radio_after([100, 100, 100, 100, 100, 100])
+  expect idle(edit radio, 600, 601, none) == Outcome { moves: [(600, 2)], paid: 130 }
+  expect radio.costs.total() <= 2 * radio.costs.planner and has_no_slips(radio.costs)
+}
