@@ -222,9 +222,7 @@ pub proof fn later_steps_cost_more(policy: Policy, earlier: Size, later: Size) {
   claim first.restart <= second.restart
   claim first.holding + first.restart <= second.holding + second.restart
 
-  more_steps_go_deeper(policy, earlier + 1, later + 1)
   cheapest_until_next_step(policy, earlier + 1, policy.steps[earlier].after + 1)
-  prove is_no_worse(first, second, policy.steps[earlier].after + 1)
 }
 
 // Until its next step is due, a level's ticks cost no more than they add to the planner's bill,
@@ -239,11 +237,13 @@ pub proof fn keeps_pace_until_next_step(policy: Policy, taken: Size, shorter: In
   decreases taken
 
   if shortest(policy.steps, taken) <= longer {
+    // It's the cheapest at their end, so the planner's bill grew at least as fast.
     cheapest_until_next_step(policy, taken, longer)
     cheapest_keeps_pace(policy.levels, level_reached(policy.steps, taken), shorter, longer)
   } else {
-    keeps_pace_until_next_step(policy, taken - 1, shorter, longer)
+    // It's cheaper to hold than the level before it, which keeps pace too.
     more_steps_go_deeper(policy, taken - 1, taken)
+    keeps_pace_until_next_step(policy, taken - 1, shorter, longer)
   }
 }
 
@@ -273,11 +273,6 @@ pub proof fn steps_reach_best_level(policy: Policy, last_tick: Ticks) {
     == best_level(policy.levels, last_tick + 1)
 
   cheapest_until_next_step(policy, taken, last_tick + 1)
-  prove is_no_worse(
-    policy.levels[level_reached(policy.steps, taken)],
-    best_level(policy.levels, last_tick + 1),
-    last_tick + 1,
-  )
 }
 
 // Once a deeper level has caught up with another, it's cheaper for every longer spell.

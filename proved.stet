@@ -4,8 +4,7 @@ import ./costs { Costs }
 import ./levels { Level, Ticks, best_level, least_cost }
 import ./policy { Advice, Policy, is_deeper }
 import ./resource {
-  Resource, advice_is_not_too_deep, is_deep_enough_until_due, nothing_is_late_before,
-  restart_is_no_more_than_planners,
+  Resource, advice_is_not_too_deep, is_deep_enough_until_due, restart_is_no_more_than_planners,
 }
 import ./spell { is_too_deep }
 
@@ -91,7 +90,6 @@ fn idle_on_time(edit resource: Resource, start: Ticks, arrival: Ticks, forecasts
     }
 
     invariant if index == 0 { resource.has_forecasts() == (old resource).has_forecasts() }
-    invariant resource.policy == old resource.policy and resource.costs == old resource.costs
     invariant is_waiting(resource, advice, start, arrival)
 
     if resource.clock <= forecast.made_at <= arrival {
@@ -149,8 +147,8 @@ fn wait_until(
 
   var latest = advice
   while latest.ask_again_at is some(next) and next < end {
+    // Each step is on time, and leads no deeper than the usual rule or the goal does.
     invariant is_waiting(resource, latest, start, arrival)
-    invariant resource.clock == old resource.clock or resource.clock < end
     invariant if is_safe(old resource, start, arrival) { is_safe(resource, start, arrival) }
     decreases end - (latest.ask_again_at else end).clamp(0, end)
 
@@ -218,7 +216,6 @@ proof fn waiting_costs_no_more_than_usual(
 
   decreases time
 
-  nothing_is_late_before(resource, advice.ask_again_at, time)
   if time > resource.clock {
     waiting_costs_no_more_than_usual(resource, advice, start, time - 1)
     is_deep_enough_until_due(resource, start, time - 1)

@@ -5,10 +5,10 @@ part proofs/resource
 import ./costs { Costs, cannot_overflow }
 import ./levels { Level, Ticks, best_level, is_cheapest, least_cost, least_cost_grows, ready }
 import ./policy {
-  Advice, Policy, cheapest_until_next_step, has_whole_thresholds, is_deeper, level_reached,
-  more_steps_go_deeper, steps_reach_best_level,
+  Advice, Policy, cheapest_until_next_step, has_whole_thresholds, is_deeper, more_steps_go_deeper,
+  steps_reach_best_level,
 }
-import ./spell { Spell, ample_savings, is_too_deep, ticks_due_start_at, too_deep_until_entered }
+import ./spell { Spell, ample_savings, is_too_deep, too_deep_until_entered }
 
 // `clock` is the latest time that was given, and the spell runs up to it. There's no spell while
 // the resource is in use, and `expected_at` then holds any forecast for the coming one.

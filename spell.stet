@@ -5,9 +5,7 @@
 part proofs/spell
 
 import hint
-import ./levels {
-  Level, Ticks, is_cheapest, is_no_worse, least_cost, least_cost_grows, ready, spell_cost,
-}
+import ./levels { Level, Ticks, is_cheapest, is_no_worse, least_cost, least_cost_grows, ready }
 import ./policy {
   Policy, Step, cheapest_until_next_step, deeper_stays_ahead, has_whole_thresholds,
   holds_for_no_more_than_ready, is_deeper, keeps_pace_until_next_step, later_steps_cost_more,
@@ -52,11 +50,7 @@ pub fn Spell.extend(edit self, policy: Policy, length: Ticks) {
   due_at = @next_step_at(policy)
   on_time_until = min(due_at else length, length)
 
-  spec before = self
   proof ticks_due_start_at(self, policy, due_at, length)
-  prove if on_time_until > @length { not @is_due_at(policy, on_time_until - 1) }
-  prove if on_time_until < length { @is_due_at(policy, length) }
-
   proof holding_keeps_bound(self, policy, on_time_until, length)
   proof restart_stays_covered(self, policy, length)
 
@@ -64,8 +58,6 @@ pub fn Spell.extend(edit self, policy: Policy, length: Ticks) {
   @late_ticks += length - on_time_until
   if length > @length { @has_just_stepped = false }
   @length = length
-
-  proof late_ticks_leave_it_due(before, self, policy)
 }
 
 // Takes the steps that are due.
@@ -90,11 +82,6 @@ pub fn Spell.step_down(edit self, policy: Policy) {
   if @expected_length > @length { taken = @steps_affordable(policy, taken) }
 
   spec before = self
-  prove every index, step in policy.steps {
-    (index < taken)
-      == (index < @taken or step.after <= @length or @is_early_choice(policy, step, @length))
-  }
-
   if taken > @taken { @has_just_stepped = true }
   @taken = taken
 
@@ -153,7 +140,6 @@ fn Spell.first_affordable_at(self, policy: Policy, next: Step) -> Ticks {
     @length + usual_wait.partition_point(wait => not @can_take_early(policy, next, @length + wait))
 
   prove if first > @length { not @is_early_choice(policy, next, first - 1) }
-  prove if first < next.after { @is_early_choice(policy, next, first) }
   prove every length in @length..next.after {
     @is_early_choice(policy, next, length) == (length >= first)
   } by {
@@ -196,9 +182,8 @@ pub fn Spell.restart(self, policy: Policy) -> Total {
     result <= least_cost(policy.levels, @length)
   }
 
-  // The level was the cheapest for some spell, whose bill includes this restart.
+  // Unless the level is ahead of the planner's, the planner's bill includes this restart.
   spec entered = shortest(policy.steps, @taken)
-  prove is_cheapest(policy.levels, policy.level_after(@taken), u64(entered))
   proof if entered <= @length { restart_is_in_the_bill(policy, @taken, @length) }
 
   // At a whole threshold it ties with the level before it, which is the cheapest for this spell.

@@ -14,9 +14,6 @@ pub proof fn usually_due_when_not_cheapest(resource: Resource, time: Ticks) {
   if resource.spell is some(spell) {
     spec length = spell.length + (time - resource.clock)
     cheapest_until_next_step(resource.policy, spell.taken, length + 1)
-    if resource.policy.steps.get(spell.taken) is some(next) {
-      unfold spell.is_early_choice(resource.policy, next, length)
-    }
   }
 }
 
@@ -32,20 +29,6 @@ pub proof fn usually_too_deep_only_at_a_step(resource: Resource, time: Ticks) {
 
   if resource.spell is some(spell) {
     too_deep_until_entered(resource.policy, spell.taken, spell.length + (time - resource.clock))
-  }
-}
-
-pub proof fn nothing_is_late_before(resource: Resource, ask_again_at: Ticks?, time: Ticks) {
-  require resource.is_time_to_ask(ask_again_at)
-    and resource.clock <= time <= (ask_again_at else time)
-
-  claim resource.late_ticks_until(time) == 0
-
-  decreases time
-
-  if time > resource.clock {
-    nothing_is_late_before(resource, ask_again_at, time - 1)
-    prove not resource.is_due_at(time - 1)
   }
 }
 
@@ -82,8 +65,6 @@ pub proof fn advice_is_not_too_deep(
     or not is_too_deep(policy.levels, resource.level(), length)
 
   if resource.spell is some(spell) {
-    unfold resource.is_in_deepest_choice(previous)
-    unfold resource.forecast_allows(resource.level())
     too_deep_until_entered(policy, spell.taken, length)
     too_deep_until_entered(policy, spell.taken, spell.expected_length)
     too_deep_until_entered(policy, policy.steps_due(spell.length), length)
@@ -119,9 +100,7 @@ proof fn steps_lead_to_deepest_choice(resource: Resource, spell: Spell, before: 
   claim resource.is_in_deepest_choice(policy.level_after(before))
 
   spec usual = policy.steps_due(spell.length)
-  prove usual <= spell.taken by {
-    if usual > 0 { prove policy.steps[usual - 1].after <= spell.length }
-  }
+  prove usual <= spell.taken
 
   if before < spell.taken { more_steps_go_deeper(policy, before, spell.taken) }
   if usual < spell.taken { more_steps_go_deeper(policy, usual, spell.taken) }
@@ -134,10 +113,7 @@ proof fn steps_lead_to_deepest_choice(resource: Resource, spell: Spell, before: 
 
   if spell.taken > max(before, usual) {
     choices_are_what_is_allowed(resource, spell, spell.taken - 1)
-    prove resource.forecast_allows(resource.level())
   }
-
-  unfold resource.is_in_deepest_choice(policy.level_after(before))
 }
 
 // The spell's own test agrees with the one over all the spells, though its savings stop at what's
@@ -151,8 +127,5 @@ proof fn choices_are_what_is_allowed(resource: Resource, spell: Spell, index: Si
     == resource.forecast_allows(step.level)
 
   too_deep_until_entered(resource.policy, index + 1, spell.expected_length)
-  least_cost_grows(resource.policy.levels, 0, spell.length)
   least_cost_grows(resource.policy.levels, spell.length, spell.length + 1)
-  unfold spell.is_early_choice(resource.policy, step, spell.length)
-  unfold resource.forecast_allows(step.level)
 }

@@ -45,10 +45,9 @@ proof fn restart_is_in_the_bill(policy: Policy, taken: Size, length: Int) {
     <= least_cost(policy.levels, length)
 
   cheapest_until_next_step(policy, taken, shortest(policy.steps, taken))
-  least_cost_grows(policy.levels, shortest(policy.steps, taken), length)
 }
 
-pub proof fn ticks_due_start_at(spell: Spell, policy: Policy, first: Ticks?, length: Ticks) {
+proof fn ticks_due_start_at(spell: Spell, policy: Policy, first: Ticks?, length: Ticks) {
   require spell.is_first_due_at(policy, first) and length >= spell.length
 
   claim spell.ticks_due(policy, length) == if first is some(due) { max(length - due, 0) } else { 0 }
@@ -79,7 +78,6 @@ proof fn holding_keeps_bound(spell: Spell, policy: Policy, on_time_until: Ticks,
   least_cost_grows(policy.levels, on_time_until, length)
   holds_for_no_more_than_ready(policy, spell.taken)
   prove rate * (length - on_time_until) <= ready_rate * (length - on_time_until)
-  prove rate * (length - spell.length) <= ready_rate * (length - spell.length)
 }
 
 // While the level is ahead of the planner's, the budget grows faster than the holding cost.
@@ -106,23 +104,6 @@ proof fn restart_stays_covered(spell: Spell, policy: Policy, length: Ticks) {
   }
 }
 
-// Late ticks only add to the budget.
-proof fn late_ticks_leave_it_due(before: Spell, after: Spell, policy: Policy) {
-  require after.taken == before.taken
-    and after.expected_length == before.expected_length
-    and after.savings == before.savings
-  require after.holding == before.holding_at(policy, after.length)
-  require after.late_ticks == before.late_ticks
-    or (after.late_ticks > before.late_ticks and before.is_due_at(policy, after.length))
-
-  claim after.is_due_at(policy, after.length) == before.is_due_at(policy, after.length)
-
-  if policy.steps.get(before.taken) is some(next) {
-    unfold before.is_early_choice(policy, next, after.length)
-    unfold after.is_early_choice(policy, next, after.length)
-  }
-}
-
 // A step that's due by the usual rule is paid for by the next tick's bill.
 proof fn step_keeps_bound(before: Spell, after: Spell, policy: Policy) {
   require before.follows(policy) and before.taken <= after.taken <= policy.steps.size
@@ -140,17 +121,11 @@ proof fn step_keeps_bound(before: Spell, after: Spell, policy: Policy) {
   claim every step in policy.steps {
     after.is_early_choice(policy, step, after.length)
       == before.is_early_choice(policy, step, after.length)
-  } by {
-    unfold before.is_early_choice(policy, step, after.length)
-    unfold after.is_early_choice(policy, step, after.length)
   }
 
   if after.taken > before.taken {
     if policy.steps[after.taken - 1].after <= before.length {
       restart_is_in_the_bill(policy, after.taken, before.length + 1)
-      least_cost_grows(policy.levels, before.length, before.length + 1)
-    } else {
-      unfold before.is_early_choice(policy, policy.steps[after.taken - 1], before.length)
     }
   }
 }
@@ -165,8 +140,6 @@ proof fn earlier_steps_are_choices_too(spell: Spell, policy: Policy, earlier: Si
   }
 
   later_steps_cost_more(policy, earlier, later)
-  unfold spell.is_early_choice(policy, policy.steps[later], spell.length)
-  unfold spell.is_early_choice(policy, policy.steps[earlier], spell.length)
 }
 
 proof fn stays_a_choice(spell: Spell, policy: Policy, shorter: Ticks, longer: Ticks) {
@@ -180,6 +153,4 @@ proof fn stays_a_choice(spell: Spell, policy: Policy, shorter: Ticks, longer: Ti
 
   keeps_pace_until_next_step(policy, spell.taken, shorter, longer)
   keeps_pace_until_next_step(policy, spell.taken, shorter + 1, longer + 1)
-  unfold spell.is_early_choice(policy, next, shorter)
-  unfold spell.is_early_choice(policy, next, longer)
 }
