@@ -4,7 +4,6 @@
 
 part proofs/spell
 
-import hint
 import ./levels { Level, Ticks, is_cheapest, is_no_worse, least_cost, least_cost_grows, ready }
 import ./policy {
   Policy, Step, cheapest_until_next_step, deeper_stays_ahead, has_whole_thresholds,
@@ -38,7 +37,8 @@ pub data Spell {
 }
 
 // Charges for the ticks that bring the spell to this length, which were spent in its current level.
-pub fn Spell.extend(edit self, policy: Policy, length: Ticks) {
+// Nearly every call runs this and `next_step_at`, so both are inlined, for speed.
+pub inline fn Spell.extend(edit self, policy: Policy, length: Ticks) {
   proved require @follows(policy) and length >= @length
   claim @follows(policy) and @length == length and @taken == old @taken
   claim @expected_length == old @expected_length and @savings == old @savings
@@ -89,7 +89,7 @@ pub fn Spell.step_down(edit self, policy: Policy) {
 }
 
 // Returns the first length, from this one on, at which a step will be due.
-pub fn Spell.next_step_at(self, policy: Policy) -> Ticks? {
+pub inline fn Spell.next_step_at(self, policy: Policy) -> Ticks? {
   proved require @follows(policy)
   claim @is_first_due_at(policy, result)
 
@@ -97,8 +97,6 @@ pub fn Spell.next_step_at(self, policy: Policy) -> Ticks? {
   if @length < next.after < @expected_length { return @first_affordable_at(policy, next) }
   max(next.after, @length)
 }
-
-// These two searches aren't inlined, so that they don't slow a resource that has no forecast.
 
 // Counts the steps up to the last that can be taken early, given that this many are due anyway.
 fn Spell.steps_affordable(self, policy: Policy, due: Size) -> Size {
@@ -108,7 +106,6 @@ fn Spell.steps_affordable(self, policy: Policy, due: Size) -> Size {
     (index < result) == @is_early_choice(policy, policy.steps[index], @length)
   }
 
-  hint.no_inline()
   count = due + policy.steps[due..].partition_point(step => @can_take_early(policy, step, @length))
 
   prove if count > due { @is_early_choice(policy, policy.steps[count - 1], @length) }
@@ -134,7 +131,6 @@ fn Spell.first_affordable_at(self, policy: Policy, next: Step) -> Ticks {
     @is_early_choice(policy, next, length) == (length >= result)
   }
 
-  hint.no_inline()
   usual_wait = next.after - @length
   first =
     @length + usual_wait.partition_point(wait => not @can_take_early(policy, next, @length + wait))
