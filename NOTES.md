@@ -1,28 +1,39 @@
 # Notes
 
 ## Open questions about the spec
-- **In rule 6, does a forecast that was replaced or withdrawn still count as expected?** We say yes,
-  since a step that it caused can't be taken back. The ticket's radio is released at 0 with work
-  expected at 100, and steps at 2. If that forecast is then withdrawn and work comes at 3, it pays
-  54, where it would pay 30 without forecasts. The alternative is to wake it, which rule 3 forbids.
+- **Should a linger time that's longer than the first threshold be kept in full?** The ticket says to
+  stay ready for any number of ticks, but that breaks rule 1, which it doesn't lift. If the radio
+  stayed ready for 6, a spell of 100 would cost 266 to the planner's 130. We keep the rule: any
+  linger time is accepted, and holds back a forecast's steps for all of its length, but never a
+  usual step. So that radio goes to standby at 5, and a linger time does nothing without forecasts.
+  - One alternative is to stay ready past the threshold when earlier spells have saved enough. That
+    keeps rule 1, but gives up rule 6, since a resource that had saved by forecasts would linger
+    longer, and could end up paying more. It also gives up the usual level in rule 2.
+  - The other is to stay ready in full, and add those ticks to the bound, as late ones are.
 
 ## Rules that must always hold
 1. If I act on time, I never pay more than twice what a planner who knew every arrival would,
-   however wrong the forecasts are. Acting on time includes reporting an arrival before a step in
-   the same tick. Each late tick and each early step adds at most the ready level's holding cost.
+   however wrong the forecasts are, and whatever the linger time is. Acting on time includes
+   reporting an arrival before a step in the same tick. Each late tick and each early step adds at
+   most the ready level's holding cost. Lingering is neither.
 2. I'm told to occupy the deepest of these: the level that I'm in, the level that would be cheapest
-   if the idle spell ended with this tick, and any affordable level among the policy's steps that's
-   no deeper than the goal. So a level that's never cheapest is never used.
+   if the idle spell ended with this tick, and, once the linger time is over, any affordable level
+   among the policy's steps that's no deeper than the goal. So a level that's never cheapest is
+   never used.
+   - The *linger time* counts from the start of the spell. A second release or a new forecast
+     doesn't start it again.
    - The *goal* is the planner's level for a spell that lasts from its start to the expected time.
    - A level is *affordable* if, after moving there, the bound in rule 1 would hold over all my
      spells, both if work came later in this tick and if it came at the next.
 3. While my resource is idle it only sleeps more deeply, and while it's in use it stays ready.
-4. If I wait until I'm told to ask again, I miss no step, and I'm not woken for nothing. I'm never
-   told to ask at a time that has passed.
+4. If I wait until I'm told to ask again, I miss no step, and I'm not woken for nothing, with a
+   linger time too. I'm never told to ask at a time that has passed.
 5. The costs that I'm shown are exactly what I paid for the spells that have ended, however large
    the numbers are. They cover no other spell.
 6. If I act on time and work never comes before it's expected, I never pay more than I would without
-   forecasts.
+   forecasts. A time that was expected during a spell still counts as expected, even if that
+   forecast was then replaced or withdrawn.
+7. A resource with no linger time answers as it did before there were linger times, and as fast.
 
 ## Other rules
 - Prices whose thresholds need rounding are accepted.
