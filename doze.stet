@@ -5,7 +5,8 @@
 // `release` when its work is done, `advise` when it says to ask again, and `arrive` when there's
 // more work. If the last two fall on the same tick, call `arrive` first. If you know when
 // work is next expected, call `forecast`, and it may sleep sooner. One that's made by
-// `Resource.learning` makes forecasts of its own.
+// `Resource.learning` makes forecasts of its own. Give either kind a `linger` time, and forecasts
+// wait that long after each release, in case of a straggler.
 
 pub module
 

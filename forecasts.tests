@@ -1,27 +1,8 @@
 // Forecasts, as a user of the package meets them.
-import ./doze { Advice, Costs, Level, Policy, Resource, TimeWentBackward }
-import ./helpers { levels_of, radio, switch }
+import ./doze { Advice, Level, Policy, Resource, TimeWentBackward }
+import ./helpers { Outcome, has_no_slips, idle, levels_of, radio, switch }
 
 fn resource_of(levels: [Level]) -> Resource { Resource.new(Policy.new(levels)) }
-
-// Each move is a time and the level that was entered.
-data Outcome { moves: List<(Int, Int)>, paid: i128 }
-
-// Acts on time through one spell, and gives any forecast just after the release.
-fn idle(edit resource: Resource, start: Int, end: Int, expected_at: Int?) -> Outcome {
-  before = resource.costs.total()
-  var advice = resource.release(start), moves = List<(Int, Int)>()
-  if expected_at is some(time) { advice = resource.forecast(start, time) }
-  while advice.ask_again_at is some(next) and next < end {
-    advice = resource.advise(next)
-    moves.push((next, advice.level))
-  }
-
-  _ = resource.arrive(end)
-  Outcome { moves, paid: resource.costs.total() - before }
-}
-
-fn has_no_slips(costs: Costs) -> Bool { costs.late_ticks == 0 and costs.early_steps == 0 }
 
 test "right forecasts come to cost what the planner pays" {
   var radio = resource_of(radio())

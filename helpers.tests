@@ -1,5 +1,7 @@
 // What the tests of several modules share.
+import ./costs { Costs }
 import ./levels { Level }
+import ./resource { Resource }
 
 // Makes levels from pairs of a holding cost and a restart cost.
 pub fn levels_of(pairs: [(Int, Int)]) -> List<Level> {
@@ -44,3 +46,22 @@ pub fn plain_planner_cost(levels: [Level], length: Int) -> Int {
 
 // Its threshold is exactly 100.
 pub fn switch() -> List<Level> { levels_of([(1, 0), (0, 100)]) }
+
+// Each move is a time and the level that was entered.
+pub data Outcome { moves: List<(Int, Int)>, paid: i128 }
+
+// Acts on time through one spell, and gives any forecast just after the release.
+pub fn idle(edit resource: Resource, start: Int, end: Int, expected_at: Int?) -> Outcome {
+  before = resource.costs.total()
+  var advice = resource.release(start), moves = List<(Int, Int)>()
+  if expected_at is some(time) { advice = resource.forecast(start, time) }
+  while advice.ask_again_at is some(next) and next < end {
+    advice = resource.advise(next)
+    moves.push((next, advice.level))
+  }
+
+  _ = resource.arrive(end)
+  Outcome { moves, paid: resource.costs.total() - before }
+}
+
+pub fn has_no_slips(costs: Costs) -> Bool { costs.late_ticks == 0 and costs.early_steps == 0 }

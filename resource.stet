@@ -14,6 +14,7 @@ import ./spell { Spell, ample_savings, is_too_deep, too_deep_until_entered }
 // the resource is in use, and `expected_at` then holds any forecast for the coming one.
 pub type Resource {
   pub readonly policy: Policy,
+  pub readonly linger: Ticks,
   pub readonly clock: Ticks,
   pub readonly costs: Costs,
   spell: Spell?,
@@ -83,12 +84,16 @@ TimeWentBackward is Shown {
 }
 
 // The resource starts out ready and in use, so call `release` when it's first idle.
-pub fn Resource.new(take policy: Policy) -> Resource {
+//
+// For the first `linger` ticks of each idle spell, no forecast moves it, so a straggler finds it
+// ready. The policy's own steps are never delayed, since that could break the bound.
+pub fn Resource.new(take policy: Policy, linger: Ticks = 0) -> Resource {
   claim result.policy == old policy and result.clock == 0 and result.idle_since() is none
   claim result.costs == Costs {} and not result.has_forecasts()
 
   Resource {
     policy,
+    linger,
     clock: 0,
     costs: Costs {},
     spell: none,
@@ -99,12 +104,13 @@ pub fn Resource.new(take policy: Policy) -> Resource {
 }
 
 // Makes a resource that learns. Once three spells have ended, it expects each new one to last as
-// long as the shortest of the last three, unless the caller gives a forecast for that spell.
-pub fn Resource.learning(take policy: Policy) -> Resource {
+// long as the shortest of the last three, unless the caller gives a forecast for that spell. It
+// lingers as `new` describes.
+pub fn Resource.learning(take policy: Policy, linger: Ticks = 0) -> Resource {
   claim result.policy == old policy and result.clock == 0 and result.idle_since() is none
   claim result.costs == Costs {}
 
-  Resource { ..Resource.new(policy), recent_lengths: [0, 0, 0], uses_forecasts: true }
+  Resource { ..Resource.new(policy, linger), recent_lengths: [0, 0, 0], uses_forecasts: true }
 }
 
 // Returns the time that the current idle spell began, or none if the resource is in use.
@@ -140,7 +146,7 @@ pub fn Resource.release(edit self, now: Ticks) -> Advice fails TimeWentBackward 
 
   @set_clock(now)
   if @spell is none {
-    @spell = Spell {}
+    @spell = Spell { linger: @linger }
     length = if @expected_at.take() is some(time) { time - now } else { @learned_length() }
     if length > 0 { @expect_length(length) }
   }
@@ -343,12 +349,14 @@ spec fn Resource.is_as_deep_as(self, index: Size) -> Bool {
     or (@policy.levels.get(index) is some(other) and is_deeper(@policy.levels[@level()], other))
 }
 
-// The level is no deeper than the goal, and is affordable in this tick.
+// The linger time is over, and the level is no deeper than the goal and is affordable in this tick.
 spec fn Resource.forecast_allows(self, index: Size) -> Bool {
   opaque
 
   level = @policy.levels.get(index) else return false
-  not is_too_deep(@policy.levels, index, @expected_length(@clock))
+  since = @idle_since() else return false
+  @clock - since >= @linger
+    and not is_too_deep(@policy.levels, index, @expected_length(@clock))
     and @would_keep_bound(level, 0, 1)
     and @would_keep_bound(level, 1, 0)
 }

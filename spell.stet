@@ -34,6 +34,10 @@ pub data Spell {
   // The steps that fall before this length lead to the goal, so 0 asks for nothing.
   expected_length: Ticks = 0,
   savings: Savings = 0,
+
+  // No step is taken early before this length. The usual steps don't wait for it, since staying
+  // ready past the first of them could break the bound.
+  linger: Ticks = 0,
 }
 
 // Charges for the ticks that bring the spell to this length, which were spent in its current level.
@@ -42,6 +46,7 @@ pub inline fn Spell.extend(edit self, policy: Policy, length: Ticks) {
   proved require @follows(policy) and length >= @length
   claim @follows(policy) and @length == length and @taken == old @taken
   claim @expected_length == old @expected_length and @savings == old @savings
+  claim @linger == old @linger
   claim @has_just_stepped == (old @has_just_stepped and length == old @length)
   claim @holding == (old self).holding_at(policy, length)
   claim @late_ticks == old @late_ticks + (old self).ticks_due(policy, length)
@@ -149,13 +154,13 @@ fn Spell.first_affordable_at(self, policy: Policy, next: Step) -> Ticks {
   first
 }
 
-// Whether a step leads no deeper than the goal, and will be affordable once the spell has reached
-// this length in its current level.
+// Whether a step leads no deeper than the goal, and the linger time will be over and the step
+// affordable once the spell has reached this length in its current level.
 fn Spell.can_take_early(self, policy: Policy, step: Step, length: Ticks) -> Bool {
   proved require @follows(policy) and step.level < policy.levels.size and length >= @length
   claim result == @is_early_choice(policy, step, length)
 
-  if step.after >= @expected_length { return false }
+  if step.after >= @expected_length or length < @linger { return false }
 
   level = policy.levels[step.level]
   per_slip = i128(policy.levels[ready].holding)
@@ -254,6 +259,7 @@ pub spec fn Spell.is_early_choice(self, policy: Policy, step: Step, length: Int)
   level = policy.levels.get(step.level) else return false
   paid = @holding_at(policy, length) + level.restart
   step.after < @expected_length
+    and length >= @linger
     and paid <= @budget(policy, length) + policy.levels[ready].holding
     and paid + level.holding <= @budget(policy, length + 1)
 }
