@@ -1,7 +1,7 @@
 // A slow model of a resource with forecasts. It goes tick by tick, and knows nothing of thresholds.
 import random
 import ./doze { Advice, Costs, Level, Policy, Resource }
-import ./helpers { Modest, SmallLevels, levels_of, plain_level, radio }
+import ./helpers { Modest, Small, SmallLevels, levels_of, plain_level, radio }
 
 // `running` has the costs so far, and `settled` has those of the spells that have ended. `used` is
 // the levels that the usual rule ever chooses.
@@ -9,6 +9,7 @@ data Model {
   levels: List<Level>,
   used: List<Int>,
   learns: Bool,
+  linger: Int,
   now: Int = 0,
   level: Int = 0,
   idle_since: Int? = none,
@@ -24,10 +25,10 @@ data Forecast { made_at: Int, expected_at: Int }
 // No threshold is later than the largest restart cost in these tests.
 const horizon = 130
 
-fn Model.new(levels: [Level], learns: Bool) -> Model {
+fn Model.new(levels: [Level], learns: Bool, linger: Int) -> Model {
   var used = List<Int>()
   for tick in 0..=horizon { used.push_unique(plain_level(levels, tick)) }
-  Model { levels, used, learns }
+  Model { levels, used, learns, linger }
 }
 
 fn Model.is_deeper(self, level: Int, other: Int) -> Bool {
@@ -60,13 +61,18 @@ fn Model.keeps_bound(self, since: Int, level: Int, wait: Int) -> Bool {
 
 fn Model.advised_level(self) -> Int {
   since = @idle_since else return 0
+  usual = plain_level(@levels, @now - since)
+
+  // It stays ready while it lingers, unless the usual rule moves it.
+  if @now < since + @linger { return usual }
+
   goal = @goal(since)
   affordable = @used.filter(
     level => not @is_deeper(level, goal)
       and @keeps_bound(since, level, 0)
       and @keeps_bound(since, level, 1)
   )
-  choices = [@level, plain_level(@levels, @now - since)] + affordable
+  choices = [@level, usual] + affordable
   choices.min_by(level => @levels[level].holding) else panic("there's a choice")
 }
 
@@ -117,10 +123,15 @@ fn Model.arrive(edit self) {
 type Call = release | advise | arrive | forecast(Modest) | wait(Wait)
 type Wait = Int where 1 <= it <= 30
 
-fn compare(levels: [Level], learns: Bool, calls: [Call]) {
+fn compare(levels: [Level], learns: Bool, linger: Int, calls: [Call]) {
   policy = Policy.new(levels)
-  var resource = if learns { Resource.learning(policy) } else { Resource.new(policy) }
-  var model = Model.new(levels, learns)
+  var resource = if learns {
+    Resource.learning(policy, linger)
+  } else {
+    Resource.new(policy, linger)
+  }
+
+  var model = Model.new(levels, learns, linger)
   for call in calls {
     now = model.now
     match call {
@@ -152,11 +163,20 @@ fn compare(levels: [Level], learns: Bool, calls: [Call]) {
 }
 
 test "any calls agree with the model" (small: SmallLevels, learns: Bool, calls: List<Call>) {
-  compare(small.list(), learns, calls)
+  compare(small.list(), learns, 0, calls)
+}
+
+test "any calls agree with the model, with a linger time" (
+  small: SmallLevels,
+  learns: Bool,
+  linger: Small,
+  calls: List<Call>,
+) {
+  compare(small.list(), learns, linger, calls)
 }
 
 // Generated levels seldom have many steps, and generated calls seldom end enough spells to learn.
-test "long runs through several levels agree with the model" (seed: u64, learns: Bool) {
+fn compare_long_run(seed: u64, learns: Bool, linger: Int) {
   var rng = random.new(seed), calls = List<Call>()
   for _ in 0..80 {
     calls.push(match rng.below(10) {
@@ -170,5 +190,20 @@ test "long runs through several levels agree with the model" (seed: u64, learns:
   }
 
   uneven = levels_of([(12, 0), (0, 59), (7, 9), (9, 40), (3, 26), (1, 43)])
-  compare(if rng.below(2) == 0 { radio() } else { uneven }, learns, calls)
+  compare(if rng.below(2) == 0 { radio() } else { uneven }, learns, linger, calls)
+}
+
+test "long runs through several levels agree with the model" (seed: u64, learns: Bool) {
+  compare_long_run(seed, learns, 0)
+}
+
+// These end before, at and after the thresholds of both sets of levels.
+type Linger = Int where 1 <= it <= 30
+
+test "long runs agree with the model, with a linger time" (
+  seed: u64,
+  learns: Bool,
+  linger: Linger,
+) {
+  compare_long_run(seed, learns, linger)
 }
