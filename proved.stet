@@ -21,8 +21,13 @@ pub data Visit {
 pub data Forecast { made_at: Ticks, expected_at: Ticks, follows_step: Bool = false }
 
 // The main promise. Over any sequence of arrivals, a caller who's on time pays at most twice what
-// the planner does, however wrong the forecasts are.
-pub fn serve_on_time(policy: Policy, visits: [Visit], learns: Bool = false) -> Costs {
+// the planner does, however wrong the forecasts are, and whatever the linger time is.
+pub fn serve_on_time(
+  policy: Policy,
+  visits: [Visit],
+  learns: Bool = false,
+  linger: Ticks = 0,
+) -> Costs {
   proved require visits.sum(visit => visit.busy + visit.idle) <= Int.max_value()
   claim succeeds
     and result.holding + result.restart
@@ -35,7 +40,12 @@ pub fn serve_on_time(policy: Policy, visits: [Visit], learns: Bool = false) -> C
   claim succeeds and result.planner == visits.sum(visit => least_cost(policy.levels, visit.idle))
   claim terminates
 
-  var resource = if learns { Resource.learning(policy) } else { Resource.new(policy) }
+  var resource = if learns {
+    Resource.learning(policy, linger)
+  } else {
+    Resource.new(policy, linger)
+  }
+
   for index, visit in visits {
     invariant resource.costs.planner
       == visits[..index].sum(done => least_cost(policy.levels, done.idle))
@@ -83,9 +93,15 @@ fn idle_on_time(edit resource: Resource, start: Ticks, arrival: Ticks, forecasts
     resource.costs.total() == usual
   }
 
+  // Work that comes within the linger time never pays for a wrong forecast.
+  spec is_straggler = arrival - start <= old resource.linger
+
+  claim if is_straggler { resource.costs.total() == usual }
+
   var advice = resource.release(start)
   for index, forecast in forecasts {
-    invariant if starts_safe and none_is_after(forecasts, arrival) {
+    invariant resource.linger == old resource.linger
+    invariant if is_straggler or (starts_safe and none_is_after(forecasts, arrival)) {
       is_safe(resource, start, arrival)
     }
 
@@ -117,7 +133,9 @@ fn forecast_on_time(
     and resource.clock <= forecast.made_at <= arrival
   claim succeeds and is_waiting(resource, result, start, arrival)
   claim resource.policy == old resource.policy and resource.costs == old resource.costs
-  claim if is_safe(old resource, start, arrival) and forecast.expected_at <= arrival {
+  claim resource.linger == old resource.linger
+  claim if is_safe(old resource, start, arrival)
+      and (forecast.expected_at <= arrival or arrival - start <= resource.linger) {
     is_safe(resource, start, arrival)
   }
 
@@ -143,6 +161,7 @@ fn wait_until(
   claim resource.clock == old resource.clock or resource.clock < end
   claim resource.policy == old resource.policy and resource.costs == old resource.costs
   claim resource.has_forecasts() == (old resource).has_forecasts()
+  claim resource.linger == old resource.linger
   claim if is_safe(old resource, start, arrival) { is_safe(resource, start, arrival) }
 
   var latest = advice
@@ -171,20 +190,21 @@ spec fn is_waiting(resource: Resource, advice: Advice, start: Ticks, arrival: Ti
     and keeps_up_with_usual(resource, start, resource.clock)
 }
 
-// By this time it will have paid no more than usual to hold, and just that if it has no forecasts.
-// And it's at least as deep as usual.
+// By this time it will have paid no more than usual to hold, and just that if it has no forecasts
+// or has lingered until then. And it's at least as deep as usual.
 spec fn keeps_up_with_usual(resource: Resource, start: Ticks, time: Ticks) -> Bool {
   level = resource.policy.levels[resource.level()]
   held =
     resource.holding_so_far() - resource.costs.holding + level.holding * (time - resource.clock)
   usual = usual_holding(resource.policy.levels, time - start)
-  (held == usual or (held < usual and resource.has_forecasts()))
+  (held == usual or (held < usual and resource.has_forecasts() and time - start > resource.linger))
     and level.restart >= best_level(resource.policy.levels, time - start).restart
 }
 
-// Neither its level nor its goal is deeper than the planner's for this arrival.
+// Its level is no deeper than the planner's for this arrival. Nor is its goal, unless it will
+// linger until then.
 spec fn is_safe(resource: Resource, start: Ticks, arrival: Ticks) -> Bool {
-  resource.expected_length(start) <= arrival - start
+  (resource.expected_length(start) <= arrival - start or arrival - start <= resource.linger)
     and not is_too_deep(resource.policy.levels, resource.level(), arrival - start)
 }
 
@@ -226,14 +246,25 @@ pub type Call = release(Ticks) | advise(Ticks) | arrive(Ticks) | forecast(Ticks,
 
 // Nothing that a user can call panics, with any levels and any calls in any order. A function's own
 // `never panics` would allow it a `require` that its callers can break, and this doesn't.
-pub fn call_in_any_order(levels: [Level], idle_for: Ticks, learns: Bool, calls: [Call]) {
+pub fn call_in_any_order(
+  levels: [Level],
+  idle_for: Ticks,
+  learns: Bool,
+  linger: Ticks,
+  calls: [Call],
+) {
   claim never panics
   claim terminates
 
   policy = Policy.new(levels) catch _ { return }
   _ = policy.advise(idle_for)
 
-  var resource = if learns { Resource.learning(policy) } else { Resource.new(policy) }
+  var resource = if learns {
+    Resource.learning(policy, linger)
+  } else {
+    Resource.new(policy, linger)
+  }
+
   for index, call in calls {
     // A list is too short to overflow the count of spells.
     invariant resource.costs.spells <= index

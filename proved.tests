@@ -2,6 +2,18 @@ import ./helpers { Modest, Small, SmallLevels, levels_of, plain_level, plain_pla
 
 fn spells_of(lengths: [Int]) -> List<Visit> { lengths.map(idle => Visit { busy: 1, idle }) }
 
+// Makes visits from pairs of a spell's length and the length that's forecast at its release.
+fn guessed_spells(spells: [(Modest, Modest)]) -> List<Visit> {
+  var visits = List<Visit>(), start = 0
+  for (idle, guess) in spells {
+    forecast = Forecast { made_at: start, expected_at: start + guess }
+    visits.push(Visit { busy: 0, idle, while_idle: [forecast] })
+    start += idle
+  }
+
+  visits
+}
+
 test "arriving just after each step reaches the bound" {
   policy = Policy.new(levels_of([(1, 0), (0, 1000)]))
   costs = serve_on_time(policy, spells_of([1001, 1001, 1001]))
@@ -52,6 +64,29 @@ test "an on-time caller pays at most double, whatever is forecast" (
 
   costs = serve_on_time(Policy.new(small.list()), visits, learns)
   expect costs.total() <= 2 * costs.planner
+}
+
+test "an on-time caller pays at most double, however long it lingers" (
+  small: SmallLevels,
+  learns: Bool,
+  linger: Modest,
+  spells: List<(Modest, Modest)>,
+) {
+  costs = serve_on_time(Policy.new(small.list()), guessed_spells(spells), learns, linger)
+  expect costs.total() <= 2 * costs.planner and costs.late_ticks == 0 and costs.early_steps == 0
+}
+
+test "a straggler costs what it would without forecasts, whatever was saved" (
+  small: SmallLevels,
+  learns: Bool,
+  linger: Small,
+  spells: List<(Modest, Modest)>,
+) {
+  policy = Policy.new(small.list())
+  length = each(0, linger / 2, linger)
+  before = serve_on_time(policy, guessed_spells(spells), learns, linger)
+  after = serve_on_time(policy, guessed_spells(spells + [(length, 60)]), learns, linger)
+  expect after.total() - before.total() == serve_on_time(policy, spells_of([length])).total()
 }
 
 test "one wrong forecast can spend all that was saved" {

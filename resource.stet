@@ -39,7 +39,14 @@ pub type Resource {
   }
 
   claim cannot_overflow(@costs) and @costs.idle_ticks + (@spell?.length else 0) <= @clock
-  claim if @spell is some(spell) { spell.follows(@policy) and @expected_at is none }
+  claim if @spell is some(spell) {
+    spell.follows(@policy) and spell.linger == @linger and @expected_at is none
+  }
+
+  // It stays ready while it lingers, whatever is called, until the policy's own first step is due.
+  claim if @idle_since() is some(since) and @clock - since < @linger {
+    @level() == ready or (@policy.steps.first() is some(first) and first.after <= @clock - since)
+  }
 
   // A spell knows what the earlier ones saved, unless it has expected nothing.
   claim if @spell is some(spell) {
@@ -54,7 +61,7 @@ pub type Resource {
   }
 
   claim every pub method except [forecast] { @uses_forecasts == old @uses_forecasts }
-  claim every pub method { @policy == old @policy }
+  claim every pub method { @policy == old @policy and @linger == old @linger }
 
   // Each idle tick is charged once, at the rate of the level that was occupied.
   claim every pub method {
@@ -89,7 +96,7 @@ TimeWentBackward is Shown {
 // ready. The policy's own steps are never delayed, since that could break the bound.
 pub fn Resource.new(take policy: Policy, linger: Ticks = 0) -> Resource {
   claim result.policy == old policy and result.clock == 0 and result.idle_since() is none
-  claim result.costs == Costs {} and not result.has_forecasts()
+  claim result.linger == linger and result.costs == Costs {} and not result.has_forecasts()
 
   Resource {
     policy,
@@ -108,7 +115,7 @@ pub fn Resource.new(take policy: Policy, linger: Ticks = 0) -> Resource {
 // lingers as `new` describes.
 pub fn Resource.learning(take policy: Policy, linger: Ticks = 0) -> Resource {
   claim result.policy == old policy and result.clock == 0 and result.idle_since() is none
-  claim result.costs == Costs {}
+  claim result.linger == linger and result.costs == Costs {}
 
   Resource { ..Resource.new(policy, linger), recent_lengths: [0, 0, 0], uses_forecasts: true }
 }

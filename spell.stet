@@ -217,11 +217,13 @@ pub fn Spell.level(self, policy: Policy) -> Level {
 // The claims are written in terms of these definitions.
 
 // The holding has cost no more than the planner's bill, apart from the late ticks. If the level is
-// ahead of the planner's, the budget covers its restart, both now and at the next tick.
+// ahead of the planner's, the budget covers its restart, both now and at the next tick. While it
+// lingers, no step is taken before its usual tick.
 pub spec fn Spell.follows(self, policy: Policy) -> Bool {
   ready_holding = policy.levels[ready].holding
   entered = shortest(policy.steps, @taken)
   @taken <= policy.steps.size
+    and (@length >= @linger or entered <= @length + 1)
     and @late_ticks <= @length
     and @holding <= ready_holding * @length
     and @holding <= least_cost(policy.levels, @length) + ready_holding * @late_ticks

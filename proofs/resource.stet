@@ -33,14 +33,15 @@ pub proof fn usually_too_deep_only_at_a_step(resource: Resource, time: Ticks) {
 }
 
 // In a tick when nothing is due, the level is the usual one, or a deeper one if there are
-// forecasts.
+// forecasts and the linger time is over.
 pub proof fn is_deep_enough_until_due(resource: Resource, since: Ticks, time: Ticks) {
   require resource.idle_since() == since and time >= resource.clock and not resource.is_due_at(time)
 
   spec level = resource.policy.levels[resource.level()]
   spec usual = best_level(resource.policy.levels, time - since + 1)
 
-  claim level == usual or (resource.has_forecasts() and is_deeper(level, usual))
+  claim level == usual
+    or (resource.has_forecasts() and time - since >= resource.linger and is_deeper(level, usual))
 
   if resource.spell is some(spell) {
     spec due = resource.policy.steps_due(time - since)
@@ -49,7 +50,8 @@ pub proof fn is_deep_enough_until_due(resource: Resource, since: Ticks, time: Ti
   }
 }
 
-// Advice is never too deep for a spell that outlasts both this tick and the forecast.
+// Advice is never too deep for a spell that outlasts both this tick and the forecast, or that
+// outlasts this tick and ends within the linger time.
 pub proof fn advice_is_not_too_deep(
   resource: Resource,
   previous: Size,
@@ -59,7 +61,8 @@ pub proof fn advice_is_not_too_deep(
   spec policy = resource.policy
 
   require resource.idle_since() == since and resource.is_in_deepest_choice(previous)
-  require resource.clock - since < length and resource.expected_length(since) <= length
+  require resource.clock - since < length
+  require resource.expected_length(since) <= length or length <= resource.linger
 
   claim is_too_deep(policy.levels, previous, length)
     or not is_too_deep(policy.levels, resource.level(), length)
