@@ -36,9 +36,9 @@ make it whole. The package reads no clock. For ticks of a millisecond, pass it
 | Call | What it does |
 |-|-|
 | `Policy.new(levels)` | Derives the thresholds, which are in `policy.steps`. It fails unless there's a first level that restarts for free. The others can be in any order. |
-| `policy.advise(idle_for)` | Gives the advice for a resource that has been idle that long, if you'd rather keep the state yourself. It knows nothing of forecasts. Its `ask_again_at` is counted from the start of the spell too. It takes a step that's due at once, even when `idle_for` is 0, so see to any work first. |
-| `Resource.new(policy)` | Follows one resource, which starts out ready and in use. |
-| `Resource.learning(policy)` | The same, for a resource that makes forecasts of its own. |
+| `policy.advise(idle_for)` | Gives the advice for a resource that has been idle that long, if you'd rather keep the state yourself. It knows nothing of forecasts or lingering. Its `ask_again_at` is counted from the start of the spell too. It takes a step that's due at once, even when `idle_for` is 0, so see to any work first. |
+| `Resource.new(policy, linger)` | Follows one resource, which starts out ready and in use. Its `linger` time is 0 if you leave it out. |
+| `Resource.learning(policy, linger)` | The same, for a resource that makes forecasts of its own. |
 | `resource.release(now)` | Says that all the work is done, and returns when to ask. Arrivals aren't counted, so if jobs overlap, call it only after the last one. |
 | `resource.forecast(now, expected_at)` | Says when work is next expected, and returns when to ask. Like `release`, it never steps down. |
 | `resource.advise(now)` | Returns the level to occupy and when to ask again. Asking early does no harm. |
@@ -123,6 +123,38 @@ wrong forecast can spend what earlier spells saved. After those six spells, the 
 off at once, and a spell of one tick would cost it 130 to the planner's 10. The total is still at
 most twice the planner's.
 
+### Lingering
+Work often has a *straggler*, such as a retry, or an acknowledgement just after a packet. A resource
+that turns off at once pays a whole restart for each. Give it a *linger time* when you make it,
+whether it learns or not, and it stays ready for that many ticks at the start of each idle spell:
+
+```stet
+test "a straggler finds a lingering radio ready" {
+  var radio = Resource.new(radio_policy(), linger: 3)
+  for packet in [100, 200, 300] {
+    _ = radio.release(packet - 100)
+    var advice = radio.forecast(packet - 100, packet)
+    while advice.ask_again_at is some(now) and now < packet { advice = radio.advise(now) }
+    _ = radio.arrive(packet)
+  }
+
+  expect radio.costs.total() == 584  // It would have been 498.
+
+  _ = radio.release(300)
+  expect radio.forecast(300, 400) == Advice { level: 0, ask_again_at: 303 }  // It would be 300.
+  expect radio.arrive(302) == 0  // The straggler would have found it off, and paid 130.
+  expect radio.costs.total() == 584 + 20
+}
+```
+- A second release or a new forecast in the same spell doesn't start the time again.
+- Once it's over, the advice goes by what has really been paid, so it may go straight to a deep
+  level. If nothing is due then, you aren't asked to call.
+- Lingering is charged at the ready level's holding cost, and is no slip. The planner's cost, the
+  goal and the lengths that are learned go by the whole spell.
+- **It never delays one of the policy's own steps,** since that could break the bound. With a linger
+  time of 8, the radio still goes to standby at 5, and a forecast can turn it off from 8 on. So a
+  linger time changes nothing for a resource without forecasts.
+
 ## The bound
 The *usual rule* spends each idle tick in the level that would be cheapest if the spell ended with
 that tick. So the threshold between two levels is the difference in their restart costs over the
@@ -144,8 +176,8 @@ Early steps add nothing to the bound if the resource uses no forecasts, and no t
 `policy.steps` had to be rounded, as in the first example.
 
 ## What's proved
-These hold for any levels, prices, times and forecasts. A resource is *without forecasts* if it
-doesn't learn, and has never been given one.
+These hold for any levels, prices, times, forecasts and linger time. A resource is *without
+forecasts* if it doesn't learn, and has never been given one.
 
 **The bound**
 - Over any sequence of arrivals, a caller who acts on time pays at most twice what the planner does,
@@ -155,14 +187,18 @@ doesn't learn, and has never been given one.
 - Without forecasts, if no threshold had to be rounded, that holds without `early_steps`.
 - If you act on time, a spell costs no more than it would without forecasts, so long as its work
   doesn't come before any time that was expected during it (`idle_on_time` in proved.stet). That
-  includes what was expected at its release, and forecasts that were then replaced.
+  includes what was expected at its release, and forecasts that were then replaced or withdrawn.
+- If you act on time, a spell that's no longer than the linger time costs just what it would without
+  forecasts, however wrong they are (`idle_on_time` too).
 - The planner picks the best level for each spell. No plan that changes level during a spell is
   cheaper, even if stepping up costs only the difference between two restart costs.
 
 **The advice**
 - In an idle spell, `advise` names the deepest of these: the level that the resource is in, the one
-  that the usual rule gives, and any affordable one in `policy.steps` that's no deeper than the
-  goal. Without forecasts, that's the one that the usual rule gives.
+  that the usual rule gives, and, once the linger time is over, any affordable one in `policy.steps`
+  that's no deeper than the goal. Without forecasts, that's the one that the usual rule gives.
+- Whatever is called, a resource stays ready from the start of a spell until its linger time is over
+  or the policy's first step is due, whichever comes first.
 - In the usual rule, a tie goes to the level that's cheaper to restart, and then to the one that's
   listed first.
 - A forecast sets the expected time for the current or the coming spell. `release` and `advise` keep
@@ -203,4 +239,4 @@ doesn't learn, and has never been given one.
 - The wording of refusals, and the demo, are only tested. The running times above are only measured.
 
 The tests also compare the advice and all the costs with models that go tick by tick, for small
-prices and any order of calls, with and without forecasts and learning.
+prices and any order of calls, with and without forecasts, learning and lingering.

@@ -54,3 +54,20 @@ test "a wrong forecast costs more than none" {
   _ = radio.arrive(3)
   expect radio.costs.total() == 54 and radio.costs.planner == 30  // It would have been 30.
 }
+
+test "a straggler finds a lingering radio ready" {
+  var radio = Resource.new(radio_policy(), linger: 3)
+  for packet in [100, 200, 300] {
+    _ = radio.release(packet - 100)
+    var advice = radio.forecast(packet - 100, packet)
+    while advice.ask_again_at is some(now) and now < packet { advice = radio.advise(now) }
+    _ = radio.arrive(packet)
+  }
+
+  expect radio.costs.total() == 584  // It would have been 498.
+
+  _ = radio.release(300)
+  expect radio.forecast(300, 400) == Advice { level: 0, ask_again_at: 303 }  // It would be 300.
+  expect radio.arrive(302) == 0  // The straggler would have found it off, and paid 130.
+  expect radio.costs.total() == 584 + 20
+}
