@@ -237,8 +237,10 @@ pub proof fn keeps_pace_until_next_step(policy: Policy, taken: Size, shorter: In
   decreases taken
 
   if shortest(policy.steps, taken) <= longer {
-    // It's the cheapest at their end, so the planner's bill grew at least as fast.
+    // It's the cheapest at their end.
     cheapest_until_next_step(policy, taken, longer)
+
+    // So the planner's bill grew at least as fast.
     cheapest_keeps_pace(policy.levels, level_reached(policy.steps, taken), shorter, longer)
   } else {
     // It's cheaper to hold than the level before it, which keeps pace too.

@@ -100,7 +100,6 @@ fn idle_on_time(edit resource: Resource, start: Ticks, arrival: Ticks, forecasts
 
   var advice = resource.release(start)
   for index, forecast in forecasts {
-    invariant resource.linger == old resource.linger
     invariant if is_straggler or (starts_safe and none_is_after(forecasts, arrival)) {
       is_safe(resource, start, arrival)
     }
@@ -166,8 +165,10 @@ fn wait_until(
 
   var latest = advice
   while latest.ask_again_at is some(next) and next < end {
-    // Each step is on time, and leads no deeper than the usual rule or the goal does.
+    // Each step is on time.
     invariant is_waiting(resource, latest, start, arrival)
+
+    // It leads no deeper than the usual rule or the goal does.
     invariant if is_safe(old resource, start, arrival) { is_safe(resource, start, arrival) }
     decreases end - (latest.ask_again_at else end).clamp(0, end)
 

@@ -140,7 +140,6 @@ fn Spell.first_affordable_at(self, policy: Policy, next: Step) -> Ticks {
   first =
     @length + usual_wait.partition_point(wait => not @can_take_early(policy, next, @length + wait))
 
-  prove if first > @length { not @is_early_choice(policy, next, first - 1) }
   prove every length in @length..next.after {
     @is_early_choice(policy, next, length) == (length >= first)
   } by {

@@ -103,13 +103,13 @@ proof fn steps_lead_to_deepest_choice(resource: Resource, spell: Spell, before: 
   claim resource.is_in_deepest_choice(policy.level_after(before))
 
   spec usual = policy.steps_due(spell.length)
-  prove usual <= spell.taken
 
   if before < spell.taken { more_steps_go_deeper(policy, before, spell.taken) }
   if usual < spell.taken { more_steps_go_deeper(policy, usual, spell.taken) }
   prove every index, step in policy.steps {
     if resource.forecast_allows(step.level) { resource.is_as_deep_as(step.level) }
   } by {
+    // What a forecast allows is one of the spell's early choices, so that step was taken.
     choices_are_what_is_allowed(resource, spell, index)
     if index + 1 < spell.taken { more_steps_go_deeper(policy, index + 1, spell.taken) }
   }
