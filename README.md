@@ -182,27 +182,31 @@ forecasts* if it doesn't learn, and has never been given one.
 **The bound**
 - Over any sequence of arrivals, a caller who acts on time pays at most twice what the planner does,
   in holding and restarts together (`serve_on_time` in proved.stet).
-- However a resource is called,
-  `holding + restart <= 2 * planner + ready holding * (late_ticks + early_steps)`.
-- Without forecasts, if no threshold had to be rounded, that holds without `early_steps`.
-- If you act on time, a spell costs no more than it would without forecasts, so long as its work
-  doesn't come before any time that was expected during it (`idle_on_time` in proved.stet). That
-  includes what was expected at its release, and forecasts that were then replaced or withdrawn.
+- However a resource is called, you pay at most twice what the planner does, plus the ready level's
+  holding cost for each late tick and each early step. A late tick adds that much even if it really
+  cost far less, and wrong forecasts in later spells can spend the difference.
+- Without forecasts, if no threshold had to be rounded, early steps add nothing to that bound.
+- If you act on time, and work doesn't come before it's expected, a spell costs no more than it
+  would without forecasts (`idle_on_time` in proved.stet). Every time that was expected from the
+  release on counts, even if it was learned, or was later replaced or withdrawn.
 - If you act on time, a spell that's no longer than the linger time costs just what it would without
   forecasts, however wrong they are (`idle_on_time` too).
 - The planner picks the best level for each spell. No plan that changes level during a spell is
   cheaper, even if stepping up costs only the difference between two restart costs.
 
 **The advice**
-- In an idle spell, `advise` names the deepest of these: the level that the resource is in, the one
-  that the usual rule gives, and, once the linger time is over, any affordable one in `policy.steps`
-  that's no deeper than the goal. Without forecasts, that's the one that the usual rule gives.
+- Without forecasts, `advise` gives an idle resource the usual rule's level.
+- With them, it gives the deepest of these:
+  - the level that the resource is in
+  - the usual rule's level
+  - once the linger time is over, any affordable level in `policy.steps` that's no deeper than the
+    goal
 - Whatever is called, a resource stays ready from the start of a spell until its linger time is over
   or the policy's first step is due, whichever comes first.
 - In the usual rule, a tie goes to the level that's cheaper to restart, and then to the one that's
   listed first.
-- A forecast sets the expected time for the current or the coming spell. `release` and `advise` keep
-  it, and `arrive` ends it.
+- A forecast sets the expected time for the current or the coming spell, and `release` and `advise`
+  keep it. That it doesn't carry over to later spells is only tested.
 - Whatever calls an idle resource is given, it keeps its level or moves to one that's cheaper to
   hold, until `arrive`. `release` and `forecast` never change the level. In use, a resource stays
   ready.
@@ -214,15 +218,15 @@ forecasts* if it doesn't learn, and has never been given one.
 **The costs**
 - Each idle tick and each restart is charged once, at the level that was occupied, and `total()` is
   the sum of the two. `planner`, `spells` and `idle_ticks` are exact.
-- `late_ticks` counts exactly the idle ticks in which asking would have moved the resource. Without
-  forecasts, those are the ticks in a level that wasn't the cheapest.
-- `early_steps` counts exactly the arrivals that found the resource too deep, in the very tick that
-  it stepped: a shallower level would have been better for that spell, or it had left the ready
-  level in a spell of no length.
+- `late_ticks` counts exactly the idle ticks that ended with a step still due. Without forecasts,
+  those are the ticks in a level that wasn't the cheapest.
+- `early_steps` counts exactly the arrivals that came in the same tick as a step, and found the
+  resource deeper than the planner's level. In a spell of no length, the planner stays ready.
 
 **Refusals and panics**
-- Levels are refused only as the table says, and a time only if it goes backward. Each refusal has
-  the right case or the right two times, and a refused call changes nothing.
+- A list of levels is refused just if it's empty, or its first level doesn't restart for free.
+  A time is refused just if it goes backward. Each refusal gives the right reason, and changes
+  nothing.
 - No call panics or hangs, and no cost overflows, in a run of up to 2^48 calls in any order
   (`call_in_any_order` in proved.stet). After 2^56 spells, `arrive` would overflow its counts.
 
@@ -230,12 +234,13 @@ forecasts* if it doesn't learn, and has never been given one.
 - They take it that you put the resource in the level that you're told, and report each release and
   arrival when it happens. The package can't see the real resource.
 - They count whole ticks, and don't see where in a tick something happened.
-- They cover the spells that an arrival has ended, and not one that's still going on.
+- The bound and the costs cover the spells that an arrival has ended, and not one that's still going
+  on.
 - That a time or a price isn't negative is checked at run time, where you pass it in. A negative one
   panics there, and isn't a refusal that you can catch. `Ticks.of(n)` and `Price.of(n)` return none
   for one.
-- Working out the length that a learning resource expects is only tested. The rest holds whatever
-  length that is.
+- Learning is only tested, both the length that's expected and that a resource from `Resource.new`
+  never learns. The proved rules hold whatever length is expected.
 - The wording of refusals, and the demo, are only tested. The running times above are only measured.
 
 The tests also compare the advice and all the costs with models that go tick by tick, for small
