@@ -36,3 +36,51 @@ These all follow the README, but could hurt a user. The worst is first.
    to the planner's 0. A caller on a real clock can't always avoid that order.
 4. **A negative time panics, though a time that goes backward is only refused.** So does a negative
    expected time, as in `forecast(1, -5)`, though any other past time just withdraws the forecast.
+
+## 2027-01-06, at aad0dc0: no bug found
+The code is the same as in the review above, whose four items still stand. This one looked at the
+package inside a larger program, and over long runs of traffic.
+
+### What I tried
+- 20,000 random policies with 200 calls each, changing one thing that shouldn't matter. I moved the
+  clock to near the largest Int, multiplied every price by 4 × 10^16, shuffled the levels and added
+  useless ones, and made each call twice, with a `release` in every idle tick. The advice, slips and
+  costs all matched.
+- With those policies, a caller who asks in every tick pays just what one with a timer does. One who
+  keeps the state and uses `policy.advise` pays what a resource without forecasts reports.
+- A wrapper built for Python, JavaScript and WebAssembly. All three gave the same digest of the
+  advice and costs over 200,000 calls, with prices and times up to the largest Int.
+- Tampering from another package. Changing a resource's clock, costs, levels or steps doesn't
+  compile, nor does copying a resource or a policy with a field replaced. A negative price in a
+  caller's JSON is refused as it's read.
+- The demo's container with 10,000 forecast jobs, 15 minutes apart, and a straggler after three in
+  ten. It costs 1.30 times the planner's, or 1.02 with a linger time of 3, much as the ticket says.
+- Fleets. A million resources of four levels take 370 MB, and 0.7 s for five spells each. Each has
+  its own copy of the policy, so 10,000 with a thousand levels take 310 MB.
+- Two tasks that share a resource on a real clock, and a restart. See items 1 and 3.
+
+### For the owner to decide
+These all follow the README and the tickets, but could hurt a user. The worst is first.
+
+1. **After a refused arrival, a busy resource is told to power off.** The radio is released at 0.
+   One task reads the time 4 as work comes, and waits briefly. Meanwhile the timer's task calls
+   `advise(5)`, so `arrive(4)` is refused and the spell goes on. If the caller logs that and does
+   the work, `advise(25)` says level 2, and the arrival is never in the costs. Passing
+   `max(now, resource.clock)` avoids it, but the README doesn't mention `clock`. Should it show
+   that, or should an arrival with an old time count as arriving now?
+2. **Regular stragglers undo learning and forecasts, even with a linger time.** Give a radio that
+   lingers for 3 a hundred packets, 100 ticks apart, each with a straggler 2 ticks later. The
+   planner pays 15,000.
+   - A learning radio pays **28,000**, just what a plain one does, since a straggler's spell is
+     always among the last three. With a straggler after three jobs in ten, the container above
+     pays 1.68 times the planner's if it learns, against 1.02 with forecasts.
+   - One that's told each packet's time, once, also pays 28,000, since the straggler ends the
+     forecast. Telling it again after each straggler brings that to 18,048. The README's example
+     stops just before that call would be needed.
+
+   The README offers lingering for stragglers "whether it learns or not", and warns of neither.
+   Should a spell that ends within the linger time be left out of learning, and keep its forecast?
+3. **A resource can't be saved, so a restart loses its savings and what it learned.** It can't be
+   written as JSON, or made from saved costs. A hundred spells of 100 ticks cost a learning radio
+   13,498, but 26,000 if it's made anew for each, as on a device whose deepest sleep loses its
+   memory. With right forecasts it's 13,108 against 21,800. The bound still holds.
