@@ -1,0 +1,41 @@
+// Arrivals that are reported with an old time, as a user of the package meets them.
+import tasks
+import ./doze { Advice, Policy, Resource, TimeWentBackward }
+import ./helpers { radio }
+
+fn new_radio() -> Resource { Resource.new(Policy.new(radio())) }
+
+test "an arrival with an old time counts as coming at the latest time" {
+  var radio = new_radio()
+  _ = radio.release(0)
+  expect radio.advise(5).level == 1
+  expect radio.arrive(4) == 1
+  costs = radio.costs
+  expect costs.spells == 1 and costs.idle_ticks == 5 and costs.early_steps == 1
+  expect costs.total() == 80 and costs.planner == 50
+  expect radio.release(4) fails TimeWentBackward { now: 4, latest: 5 }
+  expect radio.advise(25) == Advice { level: 0, ask_again_at: none }
+  expect radio.arrive(20) == 0 and radio.costs == costs
+  expect radio.advise(24) fails TimeWentBackward { now: 24, latest: 25 }
+  expect radio.release(30) == Advice { level: 0, ask_again_at: 35 }
+}
+
+shared port Radio = Resource { release, advise, arrive }
+
+test "a timer's task that gets ahead of the worker's doesn't turn a busy radio off"
+    with Radio = new_radio() {
+  delay = each(4ms, 5ms, 6ms)
+  _ = Radio.release(0)
+  _ = tasks.all(
+    () => {
+      _ = tasks.sleep(delay)
+      _ = Radio.arrive(4) catch _ {}
+    },
+    () => {
+      _ = tasks.sleep(5ms)
+      _ = Radio.advise(5)
+      _ = tasks.sleep(20ms)
+      expect Radio.advise(25) == Advice { level: 0, ask_again_at: none }
+    },
+  )
+}
