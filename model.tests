@@ -119,8 +119,9 @@ fn Model.arrive(edit self) {
   @settled = @running
 }
 
-// A forecast is for this many ticks from now, less 5, so that some are for the past.
-type Call = release | advise | arrive | forecast(Modest) | wait(Wait)
+// A forecast is for this many ticks from now, less 5, so that some are for the past. An old arrival
+// gives a time that's this many ticks before the latest call's.
+type Call = release | advise | arrive | old_arrival(Wait) | forecast(Modest) | wait(Wait)
 type Wait = Int where 1 <= it <= 30
 
 fn compare(levels: [Level], learns: Bool, linger: Int, calls: [Call]) {
@@ -131,7 +132,7 @@ fn compare(levels: [Level], learns: Bool, linger: Int, calls: [Call]) {
     Resource.new(policy, linger)
   }
 
-  var model = Model.new(levels, learns, linger)
+  var model = Model.new(levels, learns, linger), at_latest_call = copy model
   for call in calls {
     now = model.now
     match call {
@@ -153,7 +154,14 @@ fn compare(levels: [Level], learns: Bool, linger: Int, calls: [Call]) {
         expect resource.arrive(now) == model.level
         model.arrive()
       }
+      :old_arrival(behind) => {
+        model = at_latest_call
+        expect resource.arrive(max(model.now - behind, 0)) == model.level
+        model.arrive()
+      }
     }
+
+    if call is not :wait(_) { at_latest_call = model }
 
     costs = resource.costs
     expect resource.level() == model.level and costs == model.settled
@@ -179,12 +187,13 @@ test "any calls agree with the model, with a linger time" (
 fn compare_long_run(seed: u64, learns: Bool, linger: Int) {
   var rng = random.new(seed), calls = List<Call>()
   for _ in 0..80 {
-    calls.push(match rng.below(10) {
+    calls.push(match rng.below(11) {
       0 => :arrive
       1 | 2 => :release
       3 | 4 => :advise
       5 => :forecast(rng.below(61))
       6 => :wait(1 + rng.below(30))
+      7 => :old_arrival(1 + rng.below(30))
       else => :wait(1 + rng.below(2))
     })
   }

@@ -1,7 +1,7 @@
 // The package's promises that take more than one call to state. This file is only here for its
 // proofs, and users can't import it.
 import ./costs { Costs }
-import ./levels { Level, Ticks, best_level, least_cost }
+import ./levels { Level, Ticks, best_level, least_cost, ready }
 import ./policy { Advice, Policy, is_deeper }
 import ./resource {
   Resource, advice_is_not_too_deep, is_deep_enough_until_due, restart_is_no_more_than_planners,
@@ -293,6 +293,31 @@ fn read_all(resource: Resource) {
   claim never panics
 
   _ = (resource.level(), resource.idle_since(), resource.costs.total())
+}
+
+// Once an arrival has been reported, with any time, every answer is to stay ready until a release
+// is accepted. That holds even for a caller who ignores refusals.
+pub fn answers_until_release(edit resource: Resource, arrival: Ticks, calls: [Call]) -> List<Advice> {
+  claim every advice in result { advice == Advice { level: ready, ask_again_at: none } }
+
+  _ = resource.arrive(arrival) catch _ {}
+
+  var answers = List<Advice>()
+  for call in calls {
+    invariant resource.idle_since() is none
+
+    match call {
+      :release(now) => {
+        _ = resource.release(now) catch _ { continue }
+        break
+      }
+      :advise(now) => answers.push(resource.advise(now) catch _ { continue })
+      :arrive(now) => _ = resource.arrive(now) catch _ {}
+      :forecast(now, time) => answers.push(resource.forecast(now, time) catch _ { continue })
+    }
+  }
+
+  answers
 }
 
 // The longer a resource is idle, the more deeply it sleeps.
