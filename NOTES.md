@@ -25,7 +25,8 @@
    - The *goal* is the planner's level for a spell that lasts from its start to the expected time.
    - A level is *affordable* if, after moving there, the bound in rule 1 would hold over all my
      spells, both if work came later in this tick and if it came at the next.
-3. While my resource is idle it only sleeps more deeply, and while it's in use it stays ready.
+3. While my resource is idle it only sleeps more deeply, and while it's in use it stays ready. Once
+   I've reported an arrival, whatever time I gave, I'm told to stay ready until I release it.
 4. If I wait until I'm told to ask again, I miss no step, and I'm not woken for nothing, with a
    linger time too. I'm never told to ask at a time that has passed.
 5. The costs that I'm shown are exactly what I paid for the spells that have ended, however large

@@ -42,13 +42,13 @@ make it whole. The package reads no clock. For ticks of a millisecond, pass it
 | `resource.release(now)` | Says that all the work is done, and returns when to ask. Arrivals aren't counted, so if jobs overlap, call it only after the last one. |
 | `resource.forecast(now, expected_at)` | Says when work is next expected, and returns when to ask. Like `release`, it never steps down. |
 | `resource.advise(now)` | Returns the level to occupy and when to ask again. Asking early does no harm. |
-| `resource.arrive(now)` | Says that there's work, and returns the level to restart from. |
+| `resource.arrive(now)` | Says that there's work, and returns the level to restart from. It's never refused. |
 | `resource.costs` | Has the `holding` and `restart` costs of the idle spells that have ended, their `total()`, and what the `planner` would have paid. A spell adds nothing to them until `arrive` ends it, however long it lasts. |
 
-A level is named by its position in your list. A call whose time goes backward fails, and changes
-nothing. `Policy.new` takes time in proportion to the levels times the steps, which is about 5 ms
-for a thousand of each. The other calls are binary searches. With a forecast they search the ticks
-too, which takes about 12 µs for a thousand levels, at the largest prices and times.
+A level is named by its position in your list. `Policy.new` takes time in proportion to the levels
+times the steps, which is about 5 ms for a thousand of each. The other calls are binary searches.
+With a forecast they search the ticks too, which takes about 12 µs for a thousand levels, at the
+largest prices and times.
 
 ## Forecasts
 A resource whose work comes on a schedule would wait out every threshold each time, and pay double
@@ -155,6 +155,28 @@ test "a straggler finds a lingering radio ready" {
   time of 8, the radio still goes to standby at 5, and a forecast can turn it off from 8 on. So a
   linger time changes nothing for a resource without forecasts.
 
+## Times that go backward
+A timer can get in between your reading the time and your call. `resource.clock` is the latest time
+that the resource has accepted, and an arrival with an earlier one counts, in every way, as coming
+at `clock`. So `arrive` never fails, though its signature still lets you catch a failure.
+
+Given an earlier time, `release`, `forecast` and `advise` fail with `TimeWentBackward`, and change
+nothing. **So a refused release leaves the resource in use,** and it won't sleep until you release
+it again. If no more work has come meanwhile, do that at the latest time:
+
+```stet
+test "a refused release is made again at the latest time" {
+  var radio = Resource.new(radio_policy())
+  _ = radio.release(0)
+  _ = radio.advise(5)
+  expect radio.arrive(4) == 1  // It counts as coming at 5.
+
+  advice = radio.release(4) catch refusal { radio.release(refusal.latest) }
+  expect advice == Advice { level: 0, ask_again_at: 10 }
+}
+```
+Or pass `max(now, resource.clock)`, which is never refused.
+
 ## The bound
 The *usual rule* spends each idle tick in the level that would be cheapest if the spell ended with
 that tick. So the threshold between two levels is the difference in their restart costs over the
@@ -210,6 +232,8 @@ forecasts* if it doesn't learn, and has never been given one.
 - Whatever calls an idle resource is given, it keeps its level or moves to one that's cheaper to
   hold, until `arrive`. `release` and `forecast` never change the level. In use, a resource stays
   ready.
+- Once you've reported an arrival, whatever time you gave, every answer is to stay ready until a
+  release is accepted (`answers_until_release` in proved.stet).
 - `ask_again_at`, from `release`, `forecast` or `advise`, is the first tick from now on in which
   asking would move the resource. It's none if the resource is in use, or if no such tick fits in an
   Int. So it's never in the past, you miss no step by waiting for it, and you aren't woken for
@@ -225,8 +249,9 @@ forecasts* if it doesn't learn, and has never been given one.
 
 **Refusals and panics**
 - A list of levels is refused just if it's empty, or its first level doesn't restart for free.
-  A time is refused just if it goes backward. Each refusal gives the right reason, and changes
-  nothing.
+  `release`, `forecast` and `advise` are refused just if their time goes backward. Each refusal
+  gives the right reason, and changes nothing.
+- An arrival is never refused. One with an old time is charged as coming at the latest time.
 - No call panics or hangs, and no cost overflows, in a run of up to 2^48 calls in any order
   (`call_in_any_order` in proved.stet). After 2^56 spells, `arrive` would overflow its counts.
 

@@ -71,3 +71,13 @@ test "a straggler finds a lingering radio ready" {
   expect radio.arrive(302) == 0  // The straggler would have found it off, and paid 130.
   expect radio.costs.total() == 584 + 20
 }
+
+test "a refused release is made again at the latest time" {
+  var radio = Resource.new(radio_policy())
+  _ = radio.release(0)
+  _ = radio.advise(5)
+  expect radio.arrive(4) == 1  // It counts as coming at 5.
+
+  advice = radio.release(4) catch refusal { radio.release(refusal.latest) }
+  expect advice == Advice { level: 0, ask_again_at: 10 }
+}

@@ -297,7 +297,11 @@ fn read_all(resource: Resource) {
 
 // Once an arrival has been reported, with any time, every answer is to stay ready until a release
 // is accepted. That holds even for a caller who ignores refusals.
-pub fn answers_until_release(edit resource: Resource, arrival: Ticks, calls: [Call]) -> List<Advice> {
+pub fn answers_until_release(
+  edit resource: Resource,
+  arrival: Ticks,
+  calls: [Call],
+) -> List<Advice> {
   claim every advice in result { advice == Advice { level: ready, ask_again_at: none } }
 
   _ = resource.arrive(arrival) catch _ {}

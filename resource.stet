@@ -83,7 +83,7 @@ pub type Resource {
     }
   }
 
-// A call was given a time that's earlier than one the resource had already been given.
+// `release`, `forecast` or `advise` was given a time that's earlier than the resource's `clock`.
 pub data TimeWentBackward { now: Ticks, latest: Ticks }
 
 TimeWentBackward is Shown {
@@ -135,7 +135,8 @@ pub fn Resource.level(self) -> Size {
 }
 
 // Says that all the work is done, which starts an idle spell unless one has already begun. Arrivals
-// aren't counted, so if jobs overlap, call this only after the last one.
+// aren't counted, so if jobs overlap, call this only after the last one. If it's refused, a
+// resource that was in use stays in use, so call it again with the refusal's `latest`.
 //
 // This never steps down, so that another arrival in the same tick finds the resource ready. If a
 // step is due at once or is overdue, the answer says to ask again at `now`.
@@ -245,21 +246,22 @@ pub fn Resource.advise(edit self, now: Ticks) -> Advice fails TimeWentBackward {
 
 // Says that work has arrived, which ends any idle spell and any forecast. Returns the position of
 // the level to restart from.
+//
+// It's never refused, since the work is real whatever time it's given. One that's earlier than
+// `clock` counts as `clock`. The `fails` is only here so that callers who catch it still compile.
 pub fn Resource.arrive(edit self, now: Ticks) -> Size fails TimeWentBackward {
-  claim fails == (now < old @clock)
-  claim if fails TimeWentBackward(refusal) { refusal.now == now and refusal.latest == old @clock }
-  claim if fails { self == old self } else { @clock == now and @idle_since() is none }
-  claim if succeeds { result == (old self).level() }
+  claim succeeds and @clock == max(now, old @clock) and @idle_since() is none
+  claim succeeds and result == (old self).level()
   claim if succeeds and (old self).idle_since() is some(since) {
-    @costs.planner == old @costs.planner + least_cost(@policy.levels, now - since)
+    @costs.planner == old @costs.planner + least_cost(@policy.levels, @clock - since)
       and @costs.restart == old @costs.restart + @policy.levels[result].restart
       and @costs.spells == old @costs.spells + 1
-      and @costs.idle_ticks == old @costs.idle_ticks + (now - since)
+      and @costs.idle_ticks == old @costs.idle_ticks + (@clock - since)
       and @costs.early_steps
         == old @costs.early_steps
           + if (old self).has_just_stepped()
-              and now == old @clock
-              and is_too_deep(@policy.levels, result, now - since) {
+              and @clock == old @clock
+              and is_too_deep(@policy.levels, result, @clock - since) {
                 1
               } else {
                 0
@@ -268,13 +270,13 @@ pub fn Resource.arrive(edit self, now: Ticks) -> Size fails TimeWentBackward {
     @costs == old @costs
   }
 
-  claim if succeeds { @expected_at is none }
+  claim @expected_at is none
 
   // The counts of spells and of early steps would overflow after 2^56 spells. proved.stet shows
   // that `Costs.add` doesn't panic before then.
   claim never panics except [Costs.add]
 
-  @set_clock(now)
+  @set_clock(max(now, @clock))
   level = @level()
   @expected_at = none
   if @spell.take() is some(spell) {

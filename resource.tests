@@ -65,7 +65,7 @@ test "a time that goes backward is refused, and changes nothing" {
   before = copy radio
   expect radio.release(9) fails TimeWentBackward { now: 9, latest: 10 }
   expect radio.advise(9) fails TimeWentBackward { now: 9, latest: 10 }
-  expect radio.arrive(9) fails TimeWentBackward { now: 9, latest: 10 }
+  expect radio.forecast(9, 100) fails TimeWentBackward { now: 9, latest: 10 }
   expect radio == before
 }
 
