@@ -61,14 +61,23 @@ test "a caller is late only from the end of the linger time" {
   expect radio.costs.late_ticks == 1 and radio.costs.early_steps == 0
 }
 
-test "a learning resource lingers, and learns from whole spells" {
+test "a learning resource lingers, and learns from whole spells, but not a straggler's" {
   var radio = Resource.learning(Policy.new(radio()), linger: 3), paid = List<i128>()
   for length in [100, 100, 100, 100, 100, 100, 2, 100] {
     paid.push(idle(edit radio, radio.clock, radio.clock + length, none).paid)
   }
 
-  expect paid == [260, 260, 260, 228, 196, 160, 20, 260]
-  expect radio.costs.total() == 1644 and radio.costs.planner == 930 and has_no_slips(radio.costs)
+  expect paid == [260, 260, 260, 228, 196, 160, 20, 160]
+  expect radio.costs.total() == 1544 and radio.costs.planner == 930 and has_no_slips(radio.costs)
+}
+
+test "a spell that's as long as the linger time is learned from" {
+  var radio = Resource.learning(Policy.new(radio()), linger: 3), paid = List<i128>()
+  for length in [100, 100, 100, 100, 100, 100, 3, 100] {
+    paid.push(idle(edit radio, radio.clock, radio.clock + length, none).paid)
+  }
+
+  expect paid == [260, 260, 260, 228, 196, 160, 30, 260]
 }
 
 test "the caller isn't woken at the end of the linger time if nothing is due" {

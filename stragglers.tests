@@ -1,0 +1,81 @@
+// What a straggler's spell leaves of forecasts and learning, as a user of the package meets it.
+import ./doze { Policy, Resource, Ticks }
+import ./helpers { has_no_slips, idle, radio }
+
+test "a straggler after each packet undoes neither forecasts nor learning" {
+  learns = each(false, true)
+  policy = Policy.new(radio())
+  var radio = if learns { Resource.learning(policy, 3) } else { Resource.new(policy, 3) }
+  for packet in 0..10_000 by 100 {
+    _ = idle(edit radio, packet, packet + 2, if learns { none } else { packet + 100 })
+    _ = idle(edit radio, packet + 2, packet + 100, none)
+  }
+
+  expect radio.costs.total() == if learns { 18_304 } else { 18_048 }
+  expect radio.costs.spells == 200 and radio.costs.planner == 15_000 and has_no_slips(radio.costs)
+}
+
+// Makes a radio that was released at 0, with work expected at 100.
+fn expectant_radio(linger: Ticks) -> Resource {
+  var radio = Resource.new(Policy.new(radio()), linger)
+  _ = radio.release(0)
+  _ = radio.forecast(0, 100)
+  radio
+}
+
+test "a forecast is kept through any number of stragglers" {
+  var radio = expectant_radio(3)
+  for now in [2, 4, 4, 5] {
+    _ = radio.arrive(now)
+    expect radio.release(now).ask_again_at == now + 3
+  }
+}
+
+test "a spell that's as long as the linger time ends a forecast" {
+  linger = each(0, 3)
+  var radio = expectant_radio(linger)
+  _ = radio.arrive(linger)
+  expect radio.release(linger).ask_again_at == linger + 5
+}
+
+test "an arrival during use ends a forecast that was kept" {
+  var radio = expectant_radio(3)
+  _ = radio.arrive(2)
+  _ = radio.arrive(2)
+  expect radio.release(2).ask_again_at == 7
+}
+
+test "a straggler doesn't bring back a forecast that was withdrawn" {
+  var radio = expectant_radio(3)
+  _ = radio.forecast(1, 1)
+  _ = radio.arrive(2)
+  expect radio.release(2).ask_again_at == 7
+}
+
+test "an old time doesn't make an arrival a straggler" {
+  var radio = expectant_radio(3)
+  _ = radio.advise(3)
+  _ = radio.arrive(2)
+  expect radio.release(3).ask_again_at == 8
+}
+
+// Makes a radio that lingers for 3, and has learned by time 300 that spells last 100 ticks.
+fn trained_radio() -> Resource {
+  var radio = Resource.learning(Policy.new(radio()), linger: 3)
+  for start in [0, 100, 200] { _ = idle(edit radio, start, start + 100, none) }
+  radio
+}
+
+test "a forecast that was kept takes the place of learning, even if its time comes during use" {
+  var radio = trained_radio()
+  expected_at = each(302, 303)
+  _ = radio.forecast(300, expected_at)
+  _ = idle(edit radio, 300, 302, none)
+  expect radio.release(310).ask_again_at == if expected_at == 303 { 315 } else { 313 }
+}
+
+test "a learned time isn't carried past a straggler, so the next spell gets the whole length" {
+  var radio = trained_radio()
+  _ = idle(edit radio, 300, 302, none)
+  expect idle(edit radio, 399, 499, none).moves == [(402, 1), (414, 2)]
+}
