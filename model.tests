@@ -103,6 +103,7 @@ fn Model.advise(edit self) {
 }
 
 fn Model.arrive(edit self) {
+  forecast = @forecast.take()
   if @idle_since.take() is some(since) {
     length = @now - since
     best = @planner_level(length)
@@ -110,12 +111,15 @@ fn Model.arrive(edit self) {
     @running.restart += @levels[@level].restart
     @running.planner += @levels[best].holding * length + @levels[best].restart
     if @is_deeper(@level, best) and @stepped_at == @now { @running.early_steps += 1 }
-    @lengths.push(length)
+    if length >= @linger {
+      @lengths.push(length)
+    } else if forecast is some(latest) and latest.expected_at > @now {
+      @forecast = Forecast { made_at: @now, expected_at: latest.expected_at }
+    }
   }
 
   @level = 0
   @stepped_at = none
-  @forecast = none
   @settled = @running
 }
 

@@ -94,13 +94,13 @@ fn idle_on_time(edit resource: Resource, start: Ticks, arrival: Ticks, forecasts
   }
 
   // Work that comes within the linger time never pays for a wrong forecast.
-  spec is_straggler = arrival - start <= old resource.linger
+  spec lingers_throughout = arrival - start <= old resource.linger
 
-  claim if is_straggler { resource.costs.total() == usual }
+  claim if lingers_throughout { resource.costs.total() == usual }
 
   var advice = resource.release(start)
   for index, forecast in forecasts {
-    invariant if is_straggler or (starts_safe and none_is_after(forecasts, arrival)) {
+    invariant if lingers_throughout or (starts_safe and none_is_after(forecasts, arrival)) {
       is_safe(resource, start, arrival)
     }
 
@@ -322,6 +322,38 @@ pub fn answers_until_release(
   }
 
   answers
+}
+
+// A straggler's spell doesn't end a forecast whose time is still to come. The forecast is made
+// before or during the spell, and then any calls follow, up to the next arrival or forecast.
+// Returns the spell's length, if that was an arrival that ended one.
+pub fn forecast_until_arrival(
+  edit resource: Resource,
+  made_at: Ticks,
+  expected_at: Ticks,
+  calls: [Call],
+) -> Ticks? {
+  claim every start: Ticks {
+    if result is some(length) and length < resource.linger and resource.clock < expected_at {
+      resource.expected_length(start) == max(expected_at - start, 0)
+    }
+  }
+
+  _ = resource.forecast(made_at, expected_at) catch _ { return none }
+  for call in calls {
+    match call {
+      :release(now) => _ = resource.release(now) catch _ {}
+      :advise(now) => _ = resource.advise(now) catch _ {}
+      :forecast(_, _) => break
+      :arrive(now) => {
+        since = try resource.idle_since()
+        _ = resource.arrive(now) catch _ {}
+        return resource.clock - since
+      }
+    }
+  }
+
+  none
 }
 
 // The longer a resource is idle, the more deeply it sleeps.

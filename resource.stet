@@ -63,6 +63,13 @@ pub type Resource {
   claim every pub method except [forecast] { @uses_forecasts == old @uses_forecasts }
   claim every pub method { @policy == old @policy and @linger == old @linger }
 
+  // What's been learned changes only when a spell ends that isn't a straggler's.
+  claim every pub method {
+    @recent_lengths == old @recent_lengths
+      or (@costs.spells > old @costs.spells
+        and @costs.idle_ticks - old @costs.idle_ticks >= @linger)
+  }
+
   // Each idle tick is charged once, at the rate of the level that was occupied.
   claim every pub method {
     @holding_so_far()
