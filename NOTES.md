@@ -35,6 +35,8 @@
    forecasts. A time that was expected during a spell still counts as expected, even if that
    forecast was then replaced or withdrawn.
 7. A resource with no linger time answers as it did before there were linger times, and as fast.
+8. A spell that's shorter than the linger time never changes what's been learned, or ends a forecast
+   of mine whose time is still to come.
 
 ## Other rules
 - Prices whose thresholds need rounding are accepted.
@@ -46,8 +48,8 @@
 - `release` on an idle resource doesn't start the spell again, or end its forecast. `arrive` on one
   that's in use costs nothing, and isn't a spell to learn from.
 - A caller who asks late goes straight to the level that's due.
-- A forecast that's made in use asks for nothing if its time has come by the release. It still takes
-  the place of what was learned.
+- A forecast that's made in use, or kept after a straggler, asks for nothing if its time has come by
+  the release. It still takes the place of what was learned.
 - If a forecast changes what's due during a tick, whether that tick is late goes by the last
   forecast in it.
 - Time in use isn't in the costs, since the planner pays the same for it.

@@ -75,8 +75,9 @@ test "a forecast lets the radio power down sooner" {
 ```
 - Give a forecast while the resource is idle, or while it's in use, for the coming spell. Its answer
   replaces any earlier time to ask again, so set your timer anew.
-- It lasts until the next arrival, even one during use, or until you give another. One that isn't
-  after `now` asks for nothing, and so withdraws the old one.
+- It lasts until the next arrival, even one during use, or until you give another. Only a straggler
+  leaves it standing (see Lingering). One that isn't after `now` asks for nothing, and so withdraws
+  the old one.
 - The *goal* is the planner's level for the whole spell, from its start to the expected time. The
   resource moves toward it as soon as a step is *affordable*: the bound would hold over all its
   spells, whether work came later in that tick or at the next one. So what one spell saves lets the
@@ -86,8 +87,9 @@ test "a forecast lets the radio power down sooner" {
 
 ### Learning
 If you don't know the schedule, let the resource learn it. Once three spells have ended, it expects
-each new one to last as long as the shortest of the last three, counting spells of no length. A
-forecast from you takes the place of that for its spell, even one that asks for nothing.
+each new one to last as long as the shortest of the last three, counting spells of no length. With a
+linger time, it leaves out stragglers' spells (see Lingering). A forecast from you takes the place
+of learning for its spell, even one that asks for nothing.
 
 ```stet
 test "a radio learns that packets come every 100 ticks" {
@@ -144,8 +146,13 @@ test "a straggler finds a lingering radio ready" {
   expect radio.forecast(300, 400) == Advice { level: 0, ask_again_at: 303 }  // It would be 300.
   expect radio.arrive(302) == 0  // The straggler would have found it off, and paid 130.
   expect radio.costs.total() == 584 + 20
+  expect radio.release(302).ask_again_at == 305  // Work is still expected at 400.
 }
 ```
+- A spell that's shorter than the linger time is a *straggler's spell*. It's charged and counted in
+  the costs like any other, but learning leaves it out.
+- If your latest forecast for that spell expects work after the straggler's arrival, it's kept, as
+  if you'd given it again just after that arrival. A learned time isn't carried over.
 - A second release or a new forecast in the same spell doesn't start the time again.
 - Once it's over, the advice goes by what has really been paid, so it may go straight to a deep
   level. If nothing is due then, you aren't asked to call.
@@ -228,7 +235,9 @@ forecasts* if it doesn't learn, and has never been given one.
 - In the usual rule, a tie goes to the level that's cheaper to restart, and then to the one that's
   listed first.
 - A forecast sets the expected time for the current or the coming spell, and `release` and `advise`
-  keep it. That it doesn't carry over to later spells is only tested.
+  keep it. It outlives an arrival just if that ends a straggler's spell, and its time is still to
+  come (`forecast_until_arrival` in proved.stet, and `arrive`).
+- A straggler's spell never changes what's been learned.
 - Whatever calls an idle resource is given, it keeps its level or moves to one that's cheaper to
   hold, until `arrive`. `release` and `forecast` never change the level. In use, a resource stays
   ready.
@@ -264,8 +273,8 @@ forecasts* if it doesn't learn, and has never been given one.
 - That a time or a price isn't negative is checked at run time, where you pass it in. A negative one
   panics there, and isn't a refusal that you can catch. `Ticks.of(n)` and `Price.of(n)` return none
   for one.
-- Learning is only tested, both the length that's expected and that a resource from `Resource.new`
-  never learns. The proved rules hold whatever length is expected.
+- The rest of learning is only tested, both the length that's expected and that a resource from
+  `Resource.new` never learns. The proved rules hold whatever length is expected.
 - The wording of refusals, and the demo, are only tested. The running times above are only measured.
 
 The tests also compare the advice and all the costs with models that go tick by tick, for small

@@ -70,6 +70,7 @@ test "a straggler finds a lingering radio ready" {
   expect radio.forecast(300, 400) == Advice { level: 0, ask_again_at: 303 }  // It would be 300.
   expect radio.arrive(302) == 0  // The straggler would have found it off, and paid 130.
   expect radio.costs.total() == 584 + 20
+  expect radio.release(302).ask_again_at == 305  // Work is still expected at 400.
 }
 
 test "a refused release is made again at the latest time" {

@@ -11,7 +11,8 @@ import ./policy {
 import ./spell { Spell, ample_savings, is_too_deep, too_deep_until_entered }
 
 // `clock` is the latest time that was given, and the spell runs up to it. There's no spell while
-// the resource is in use, and `expected_at` then holds any forecast for the coming one.
+// the resource is in use. `expected_at` is the caller's latest forecast for the current or the
+// coming spell, and is never a learned time.
 pub type Resource {
   pub readonly policy: Policy,
   pub readonly linger: Ticks,
@@ -20,8 +21,8 @@ pub type Resource {
   spell: Spell?,
   expected_at: Ticks?,
 
-  // If it learns, the lengths of the last three spells, latest first. They start as zeros, so it
-  // expects nothing until three have ended.
+  // If it learns, the lengths of the last three spells, latest first, leaving out stragglers'. They
+  // start as zeros, so it expects nothing until three have ended.
   recent_lengths: [Ticks; 3]?,
 
   // Whether it learns, or has ever been given a forecast. Only the claims read this.
@@ -39,9 +40,7 @@ pub type Resource {
   }
 
   claim cannot_overflow(@costs) and @costs.idle_ticks + (@spell?.length else 0) <= @clock
-  claim if @spell is some(spell) {
-    spell.follows(@policy) and spell.linger == @linger and @expected_at is none
-  }
+  claim if @spell is some(spell) { spell.follows(@policy) and spell.linger == @linger }
 
   // It stays ready while it lingers, whatever is called, until the policy's own first step is due.
   claim if @idle_since() is some(since) and @clock - since < @linger {
@@ -61,6 +60,7 @@ pub type Resource {
   }
 
   claim every pub method except [forecast] { @uses_forecasts == old @uses_forecasts }
+  claim every pub method except [forecast, arrive] { @expected_at == old @expected_at }
   claim every pub method { @policy == old @policy and @linger == old @linger }
 
   // What's been learned changes only when a spell ends that isn't a straggler's.
@@ -100,7 +100,8 @@ TimeWentBackward is Shown {
 // The resource starts out ready and in use, so call `release` when it's first idle.
 //
 // For the first `linger` ticks of each idle spell, no forecast moves it, so a straggler finds it
-// ready. The policy's own steps are never delayed, since that could break the bound.
+// ready. The policy's own steps are never delayed, since that could break the bound. A spell that's
+// shorter than `linger` is a straggler's spell.
 pub fn Resource.new(take policy: Policy, linger: Ticks = 0) -> Resource {
   claim result.policy == old policy and result.clock == 0 and result.idle_since() is none
   claim result.linger == linger and result.costs == Costs {} and not result.has_forecasts()
@@ -119,7 +120,7 @@ pub fn Resource.new(take policy: Policy, linger: Ticks = 0) -> Resource {
 
 // Makes a resource that learns. Once three spells have ended, it expects each new one to last as
 // long as the shortest of the last three, unless the caller gives a forecast for that spell. It
-// lingers as `new` describes.
+// lingers as `new` describes, and doesn't count a straggler's spell.
 pub fn Resource.learning(take policy: Policy, linger: Ticks = 0) -> Resource {
   claim result.policy == old policy and result.clock == 0 and result.idle_since() is none
   claim result.linger == linger and result.costs == Costs {}
@@ -162,7 +163,7 @@ pub fn Resource.release(edit self, now: Ticks) -> Advice fails TimeWentBackward 
   @set_clock(now)
   if @spell is none {
     @spell = Spell { linger: @linger }
-    length = if @expected_at.take() is some(time) { time - now } else { @learned_length() }
+    length = if @expected_at is some(time) { time - now } else { @learned_length() }
     if length > 0 { @expect_length(length) }
   }
 
@@ -170,8 +171,8 @@ pub fn Resource.release(edit self, now: Ticks) -> Advice fails TimeWentBackward 
 }
 
 // Says when work is next expected, so that the resource can sleep sooner, as far as the bound
-// allows. While it's in use, this is for the coming spell. It lasts until the next arrival or the
-// next forecast, and one that isn't after `now` asks for nothing.
+// allows. While it's in use, this is for the coming spell. It lasts until `arrive` ends it or the
+// next forecast replaces it, and one that isn't after `now` asks for nothing.
 //
 // Like `release`, this never steps down, and its answer replaces any earlier time to ask again.
 pub fn Resource.forecast(edit self, now: Ticks, expected_at: Ticks) -> Advice
@@ -183,6 +184,7 @@ pub fn Resource.forecast(edit self, now: Ticks, expected_at: Ticks) -> Advice
   claim @level() == (old self).level() and @costs == old @costs
   claim if succeeds { result.level == @level() }
   claim if succeeds { @is_time_to_ask(result.ask_again_at) }
+  claim if succeeds { @expected_at == expected_at }
   claim every start: Ticks {
     if succeeds and start >= now {
       @expected_length(start)
@@ -195,10 +197,9 @@ pub fn Resource.forecast(edit self, now: Ticks, expected_at: Ticks) -> Advice
 
   @set_clock(now)
   @uses_forecasts = true
+  @expected_at = expected_at
   if @idle_since() is some(since) {
     @expect_length(if expected_at > now { expected_at - since } else { 0 })
-  } else {
-    @expected_at = expected_at
   }
 
   @standing_advice()
@@ -251,8 +252,9 @@ pub fn Resource.advise(edit self, now: Ticks) -> Advice fails TimeWentBackward {
   @standing_advice()
 }
 
-// Says that work has arrived, which ends any idle spell and any forecast. Returns the position of
-// the level to restart from.
+// Says that work has arrived, which ends any idle spell. It ends any forecast too, unless the spell
+// was a straggler's and the expected time is still to come. Returns the position of the level to
+// restart from.
 //
 // It's never refused, since the work is real whatever time it's given. One that's earlier than
 // `clock` counts as `clock`. The `fails` is only here so that callers who catch it still compile.
@@ -277,7 +279,13 @@ pub fn Resource.arrive(edit self, now: Ticks) -> Size fails TimeWentBackward {
     @costs == old @costs
   }
 
-  claim @expected_at is none
+  // A forecast outlives no other arrival, and none is made up.
+  claim if @expected_at is some(time) {
+    old @expected_at == time
+      and time > @clock
+      and (old self).idle_since() is some(since)
+      and @clock - since < @linger
+  }
 
   // The counts of spells and of early steps would overflow after 2^56 spells. proved.stet shows
   // that `Costs.add` doesn't panic before then.
@@ -285,10 +293,14 @@ pub fn Resource.arrive(edit self, now: Ticks) -> Size fails TimeWentBackward {
 
   @set_clock(max(now, @clock))
   level = @level()
-  @expected_at = none
+  expected_at = @expected_at.take()
   if @spell.take() is some(spell) {
     @costs.add(spell, @policy)
-    if @recent_lengths is some(recent) { @recent_lengths = [spell.length, recent[0], recent[1]] }
+    if spell.length < @linger {
+      if expected_at is some(time) and time > @clock { @expected_at = time }
+    } else if @recent_lengths is some(recent) {
+      @recent_lengths = [spell.length, recent[0], recent[1]]
+    }
   }
 
   level
