@@ -43,7 +43,7 @@ make it whole. The package reads no clock. For ticks of a millisecond, pass it
 | `resource.forecast(now, expected_at)` | Says when work is next expected, and returns when to ask. Like `release`, it never steps down. |
 | `resource.advise(now)` | Returns the level to occupy and when to ask again. Asking early does no harm. |
 | `resource.arrive(now)` | Says that there's work, and returns the level to restart from. It's never refused. |
-| `resource.costs` | Has the `holding` and `restart` costs of the idle spells that have ended, their `total()`, and what the `planner` would have paid. A spell adds nothing to them until `arrive` ends it, however long it lasts. |
+| `resource.costs` | Has the `holding` and `restart` costs of the idle spells that have ended, their `total()`, what the `planner` would have paid, and the `slip_allowance`. A spell adds nothing to them until `arrive` ends it, however long it lasts. |
 
 A level is named by its position in your list. `Policy.new` takes time in proportion to the levels
 times the steps, which is about 5 ms for a thousand of each. The other calls are binary searches.

@@ -12,7 +12,7 @@ test "an arrival with an old time counts as coming at the latest time" {
   expect radio.arrive(4) == 1
   costs = radio.costs
   expect costs.spells == 1 and costs.idle_ticks == 5 and costs.early_steps == 1
-  expect costs.total() == 80 and costs.planner == 50
+  expect costs.total() == 80 and costs.planner == 50 and costs.slip_allowance == 10
   expect radio.release(4) fails TimeWentBackward { now: 4, latest: 5 }
   expect radio.advise(25) == Advice { level: 0, ask_again_at: none }
   expect radio.arrive(20) == 0 and radio.costs == costs

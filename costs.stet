@@ -2,7 +2,7 @@
 
 import ./levels { Ticks, least_cost, ready }
 import ./policy { Policy }
-import ./spell { Savings, Spell, Total, ample_savings }
+import ./spell { Savings, Spell, Total, ample_savings, early_step_allowance }
 
 // The totals over the spells that an arrival has ended. Time in use isn't counted, since it costs
 // the planner just as much.
@@ -21,6 +21,11 @@ pub data Costs {
   // The arrivals that found the resource deeper than the planner's level, in the very tick that it
   // stepped.
   early_steps: Size = 0,
+
+  // For each late tick, the holding cost of the level that it was spent in. For each early step,
+  // the ready level's holding cost or the restart that was paid, whichever is less. Like `total()`,
+  // it can be too large for a Total.
+  slip_allowance: i128 = 0,
 }
 
 // Returns all that was paid. It's at most twice `planner`, plus the ready level's holding cost for
@@ -37,9 +42,9 @@ internal fn Costs.savings(self, policy: Policy) -> Savings {
   proved require @headroom(policy) >= 0 and cannot_overflow(self)
   claim result == min(@headroom(policy), ample_savings)
 
-  slip_allowance = i128(policy.levels[ready].holding) * (i128(@late_ticks) + @early_steps)
+  for_slips = i128(policy.levels[ready].holding) * (i128(@late_ticks) + @early_steps)
   over_double = @total() - 2 * @planner
-  min(slip_allowance, ample_savings + over_double) - over_double
+  min(for_slips, ample_savings + over_double) - over_double
 }
 
 // Adds a spell that an arrival has just ended.
@@ -58,7 +63,11 @@ internal fn Costs.add(edit self, spell: Spell, policy: Policy) {
   @restart += spell.restart(policy)
   @planner += policy.planner_cost(u64(spell.length))
   @late_ticks += spell.late_ticks
-  if spell.would_end_early(policy) { @early_steps += 1 }
+  @slip_allowance += spell.late_holding
+  if spell.would_end_early(policy) {
+    @early_steps += 1
+    @slip_allowance += early_step_allowance(policy, spell.level(policy))
+  }
 }
 
 // How far the costs are below the bound.
@@ -73,4 +82,5 @@ pub spec fn cannot_overflow(costs: Costs) -> Bool {
     and costs.restart <= Int.max_value() * costs.spells
     and costs.late_ticks <= costs.idle_ticks
     and costs.early_steps <= costs.spells
+    and 0 <= costs.slip_allowance <= costs.holding + costs.restart
 }

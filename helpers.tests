@@ -64,4 +64,6 @@ pub fn idle(edit resource: Resource, start: Int, end: Int, expected_at: Int?) ->
   Outcome { moves, paid: resource.costs.total() - before }
 }
 
-pub fn has_no_slips(costs: Costs) -> Bool { costs.late_ticks == 0 and costs.early_steps == 0 }
+pub fn has_no_slips(costs: Costs) -> Bool {
+  costs.late_ticks == 0 and costs.early_steps == 0 and costs.slip_allowance == 0
+}

@@ -88,7 +88,11 @@ fn Model.advice(self) -> Advice {
 
 fn Model.tick(edit self) {
   if @idle_since is not none {
-    if @advised_level() != @level { @running.late_ticks += 1 }
+    if @advised_level() != @level {
+      @running.late_ticks += 1
+      @running.slip_allowance += @levels[@level].holding
+    }
+
     @running.idle_ticks += 1
     @running.holding += @levels[@level].holding
   }
@@ -110,7 +114,11 @@ fn Model.arrive(edit self) {
     @running.spells += 1
     @running.restart += @levels[@level].restart
     @running.planner += @levels[best].holding * length + @levels[best].restart
-    if @is_deeper(@level, best) and @stepped_at == @now { @running.early_steps += 1 }
+    if @is_deeper(@level, best) and @stepped_at == @now {
+      @running.early_steps += 1
+      @running.slip_allowance += min(@levels[0].holding, @levels[@level].restart)
+    }
+
     if length >= @linger {
       @lengths.push(length)
     } else if forecast is some(latest) and latest.expected_at > @now {

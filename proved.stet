@@ -33,6 +33,7 @@ pub fn serve_on_time(
     and result.holding + result.restart
       <= 2 * visits.sum(visit => least_cost(policy.levels, visit.idle))
   claim succeeds and result.late_ticks == 0 and result.early_steps == 0
+  claim succeeds and result.slip_allowance == 0
 
   // Every visit is served in full, so the bound isn't met by leaving some out.
   claim succeeds and result.spells == visits.size

@@ -32,6 +32,11 @@ pub type Resource {
   claim @costs.holding + @costs.restart
     <= 2 * @costs.planner + @policy.levels[ready].holding * (@costs.late_ticks + @costs.early_steps)
 
+  // The allowance is never more than was paid, and is 0 for a caller who's on time.
+  claim 0 <= @costs.slip_allowance <= @costs.holding + @costs.restart
+  claim @costs.slip_allowance
+    <= @policy.levels[ready].holding * (@costs.late_ticks + @costs.early_steps)
+
   // If no threshold was rounded, it doesn't matter whether a step or an arrival comes first in a
   // tick, unless there are forecasts.
   claim if has_whole_thresholds(@policy) and not @uses_forecasts {
@@ -80,6 +85,19 @@ pub type Resource {
   // resource.
   claim every pub method {
     @late_ticks_so_far() == (old self).late_ticks_so_far() + (old self).late_ticks_until(@clock)
+  }
+
+  // A late tick adds to the allowance just what it cost. An early step adds a tick of staying
+  // ready, or its restart if that's less.
+  claim every pub method {
+    @allowance_so_far()
+      == (old self).allowance_so_far()
+        + (old self).idle_rate() * (old self).late_ticks_until(@clock)
+        + if @costs.early_steps > old @costs.early_steps {
+          min(@policy.levels[ready].holding, @costs.restart - old @costs.restart)
+        } else {
+          0
+        }
   }
 
   // While it stays idle, it keeps its level or moves to a deeper one, whatever is called.
@@ -419,6 +437,11 @@ pub spec fn Resource.holding_so_far(self) -> Int { @costs.holding + (@spell?.hol
 // The late ticks of all the spells, including one that hasn't ended.
 pub spec fn Resource.late_ticks_so_far(self) -> Int {
   @costs.late_ticks + (@spell?.late_ticks else 0)
+}
+
+// The slip allowance of all the spells, including one that hasn't ended.
+spec fn Resource.allowance_so_far(self) -> Int {
+  @costs.slip_allowance + (@spell?.late_holding else 0)
 }
 
 // The ticks that will be late if nothing is called before this time.

@@ -123,7 +123,7 @@ test "with whole thresholds, a step just ahead of an arrival keeps the bound" {
 
 test "if a restart costs less than a tick of holding, a timer that comes first has no bound" {
   costs = costs_if_timer_comes_first(levels_of([(100, 0), (0, 99)]), 0)
-  expect costs == Costs { spells: 1, restart: 99, planner: 0, early_steps: 1 }
+  expect costs == Costs { spells: 1, restart: 99, planner: 0, early_steps: 1, slip_allowance: 99 }
 }
 
 test "the largest prices for the longest time are added up exactly" {
@@ -166,7 +166,11 @@ test "any calls, on time or not, agree with a meter" (small: SmallLevels, calls:
         if idle_for is some(length) {
           running.idle_ticks += 1
           running.holding += levels[level].holding
-          if level != plain_level(levels, length) { running.late_ticks += 1 }
+          if level != plain_level(levels, length) {
+            running.late_ticks += 1
+            running.slip_allowance += levels[level].holding
+          }
+
           idle_for = length + 1
         }
       }
@@ -185,7 +189,10 @@ test "any calls, on time or not, agree with a meter" (small: SmallLevels, calls:
           running.restart += levels[level].restart
           running.planner += plain_planner_cost(levels, length)
           needed = if length == 0 { 0 } else { plain_level(levels, length - 1) }
-          if levels[level].holding < levels[needed].holding { running.early_steps += 1 }
+          if levels[level].holding < levels[needed].holding {
+            running.early_steps += 1
+            running.slip_allowance += min(levels[0].holding, levels[level].restart)
+          }
         }
 
         level = 0

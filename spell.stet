@@ -4,7 +4,9 @@
 
 part proofs/spell
 
-import ./levels { Level, Ticks, is_cheapest, is_no_worse, least_cost, least_cost_grows, ready }
+import ./levels {
+  Level, Price, Ticks, is_cheapest, is_no_worse, least_cost, least_cost_grows, ready,
+}
 import ./policy {
   Policy, Step, cheapest_until_next_step, deeper_stays_ahead, has_whole_thresholds,
   holds_for_no_more_than_ready, is_deeper, keeps_pace_until_next_step, later_steps_cost_more,
@@ -28,8 +30,9 @@ pub data Spell {
   taken: Size = 0,
   has_just_stepped: Bool = false,
 
-  // The ticks that passed while a step was due.
+  // The ticks that passed while a step was due, and their part of `holding`.
   late_ticks: Ticks = 0,
+  late_holding: Total = 0,
 
   // The steps that fall before this length lead to the goal, so 0 asks for nothing.
   expected_length: Ticks = 0,
@@ -50,6 +53,8 @@ pub inline fn Spell.extend(edit self, policy: Policy, length: Ticks) {
   claim @has_just_stepped == (old @has_just_stepped and length == old @length)
   claim @holding == (old self).holding_at(policy, length)
   claim @late_ticks == old @late_ticks + (old self).ticks_due(policy, length)
+  claim @late_holding
+    == old @late_holding + @prices(policy).holding * (old self).ticks_due(policy, length)
   claim @is_due_at(policy, length) == (old self).is_due_at(policy, length)
 
   due_at = @next_step_at(policy)
@@ -59,8 +64,10 @@ pub inline fn Spell.extend(edit self, policy: Policy, length: Ticks) {
   proof holding_keeps_bound(self, policy, on_time_until, length)
   proof restart_stays_covered(self, policy, length)
 
-  @holding += i128(@level(policy).holding) * (length - @length)
+  rate = i128(@level(policy).holding)
+  @holding += rate * (length - @length)
   @late_ticks += length - on_time_until
+  @late_holding += rate * (length - on_time_until)
   if length > @length { @has_just_stepped = false }
   @length = length
 }
@@ -207,6 +214,11 @@ pub fn Spell.would_end_early(self, policy: Policy) -> Bool {
   @has_just_stepped and @taken > 0 and policy.steps[@taken - 1].after >= @length
 }
 
+// Returns what an early step to this level adds to the bound.
+pub fn early_step_allowance(policy: Policy, level: Level) -> Price {
+  min(policy.levels[ready].holding, level.restart)
+}
+
 pub fn Spell.level(self, policy: Policy) -> Level {
   proved require @taken <= policy.steps.size
 
@@ -224,6 +236,8 @@ pub spec fn Spell.follows(self, policy: Policy) -> Bool {
   @taken <= policy.steps.size
     and (@length >= @linger or entered <= @length + 1)
     and @late_ticks <= @length
+    and @late_holding <= @holding
+    and @late_holding <= ready_holding * @late_ticks
     and @holding <= ready_holding * @length
     and @holding <= least_cost(policy.levels, @length) + ready_holding * @late_ticks
     and (entered <= @length

@@ -16,7 +16,7 @@ test "ticks past a step that's due are late, and are charged at the level that w
   var spell = Spell {}
   spell.extend(policy, 7)
   spell.extend(policy, 8)
-  expect spell == Spell { length: 8, taken: 0, holding: 80, late_ticks: 3 }
+  expect spell == Spell { length: 8, taken: 0, holding: 80, late_ticks: 3, late_holding: 30 }
   expect spell.restart(policy) == 0
 }
 

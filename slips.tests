@@ -1,0 +1,43 @@
+// What late ticks and early steps add to the bound, as a user of the package meets it.
+import ./doze { Level, Policy, Resource }
+import ./helpers { levels_of, radio }
+
+fn resource_of(levels: [Level]) -> Resource { Resource.new(Policy.new(levels)) }
+
+// Takes a resource through a spell from time 0, and asks at just these times.
+fn ask_at(edit resource: Resource, times: [Int], arrival: Int) {
+  _ = resource.release(0)
+  for now in times { _ = resource.advise(now) }
+  _ = resource.arrive(arrival)
+}
+
+test "a late tick is allowed the holding cost of the level that it was spent in" {
+  var radio = resource_of(radio())
+  ask_at(edit radio, [7, 30], arrival: 100)
+  expect radio.costs.total() == 292 and radio.costs.planner == 130
+  expect radio.costs.late_ticks == 7 and radio.costs.slip_allowance == 2 * 10 + 5 * 4
+}
+
+test "an early step is allowed a tick of staying ready, or its restart if that's less" {
+  restart = each(0, 99, 100, 101, 150)
+  var lamp = resource_of(levels_of([(100, 0), (0, restart)]))
+  ask_at(edit lamp, [restart / 100], arrival: restart / 100)
+  expect lamp.costs.early_steps == 1 and lamp.costs.slip_allowance == min(restart, 100)
+}
+
+test "the largest allowances are exact, even past the largest Total" {
+  most = Int.max_value()
+  early_steps = each(0, 5)
+  var furnace = resource_of(levels_of([(most, 0), (0, most - 1)]))
+  for _ in 0..early_steps { ask_at(edit furnace, [0], arrival: 0) }
+  ask_at(edit furnace, [], arrival: most)
+  expect furnace.costs.slip_allowance == i128(most) * most + i128(most - 1) * early_steps
+}
+
+test "a caller who never asks, at the largest price, is allowed all that it paid" {
+  most = Int.max_value()
+  var furnace = resource_of(levels_of([(most, 0), (0, 1)]))
+  ask_at(edit furnace, [], arrival: most)
+  expect furnace.costs.total() == i128(most) * most and furnace.costs.planner == 1
+  expect furnace.costs.late_ticks == most and furnace.costs.slip_allowance == i128(most) * most
+}
