@@ -1,6 +1,6 @@
 // What late ticks and early steps add to the bound, as a user of the package meets it.
-import ./doze { Level, Policy, Resource }
-import ./helpers { levels_of, radio }
+import ./doze { Advice, Level, Policy, Resource }
+import ./helpers { idle, levels_of, radio }
 
 fn resource_of(levels: [Level]) -> Resource { Resource.new(Policy.new(levels)) }
 
@@ -40,4 +40,32 @@ test "a caller who never asks, at the largest price, is allowed all that it paid
   ask_at(edit furnace, [], arrival: most)
   expect furnace.costs.total() == i128(most) * most and furnace.costs.planner == 1
   expect furnace.costs.late_ticks == most and furnace.costs.slip_allowance == i128(most) * most
+}
+
+test "a forecast can spend only what the late ticks cost" {
+  var radio = resource_of(radio())
+  ask_at(edit radio, [7, 30], arrival: 100)
+  _ = radio.release(100)
+  expect radio.forecast(100, 200).ask_again_at == 102
+}
+
+test "a cheap late step doesn't let wrong forecasts waste more" {
+  late = each(0, 1000)
+  var server = resource_of(levels_of([(1000, 0), (1, 10_000), (0, 100_000)]))
+  ask_at(edit server, [10, 90_000 + late], arrival: 100_000)
+  for start in 100_000..100_010 { _ = idle(edit server, start, start + 1, start + 100_000) }
+  expect server.costs.total() == 218_991 + late and server.costs.planner == 110_000
+  expect server.costs.late_ticks == late and server.costs.slip_allowance == late
+}
+
+test "a cheap early step doesn't let a wrong forecast waste more" {
+  var server = resource_of(levels_of([(1000, 0), (1, 10), (0, 500)]))
+  ask_at(edit server, [0], arrival: 0)
+  expect server.costs.total() == 10 and server.costs.planner == 0
+  expect server.costs.early_steps == 1 and server.costs.slip_allowance == 10
+  _ = server.release(0)
+  _ = server.forecast(0, 1000)
+  expect server.advise(0) == Advice { level: 1, ask_again_at: 478 }
+  _ = server.arrive(1)
+  expect server.costs.total() == 21 and server.costs.planner == 11
 }
