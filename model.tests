@@ -55,8 +55,9 @@ fn Model.keeps_bound(self, since: Int, level: Int, wait: Int) -> Bool {
   best = @levels[@planner_level(length)]
   paid =
     @running.holding + @running.restart + @levels[level].holding * wait + @levels[level].restart
-  slips = @running.late_ticks + @running.early_steps + if wait == 0 { 1 } else { 0 }
-  paid <= 2 * (@running.planner + best.holding * length + best.restart) + @levels[0].holding * slips
+  early_step = if wait == 0 { min(@levels[0].holding, @levels[level].restart) } else { 0 }
+  allowance = @running.slip_allowance + early_step
+  paid <= 2 * (@running.planner + best.holding * length + best.restart) + allowance
 }
 
 fn Model.advised_level(self) -> Int {
@@ -177,8 +178,7 @@ fn compare(levels: [Level], learns: Bool, linger: Int, calls: [Call]) {
 
     costs = resource.costs
     expect resource.level() == model.level and costs == model.settled
-    expect costs.total()
-      <= 2 * costs.planner + levels[0].holding * (costs.late_ticks + costs.early_steps)
+    expect costs.total() <= 2 * costs.planner + costs.slip_allowance
   }
 }
 

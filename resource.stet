@@ -29,6 +29,7 @@ pub type Resource {
   uses_forecasts: Bool,
 }
   // The bound, however the resource is called. A caller who's on time pays at most double.
+  claim @costs.holding + @costs.restart <= 2 * @costs.planner + @costs.slip_allowance
   claim @costs.holding + @costs.restart
     <= 2 * @costs.planner + @policy.levels[ready].holding * (@costs.late_ticks + @costs.early_steps)
 
