@@ -14,8 +14,11 @@
 ## Rules that must always hold
 1. If I act on time, I never pay more than twice what a planner who knew every arrival would,
    however wrong the forecasts are, and whatever the linger time is. Acting on time includes
-   reporting an arrival before a step in the same tick. Each late tick and each early step adds at
-   most the ready level's holding cost. Lingering is neither.
+   reporting an arrival before a step in the same tick. However I call it, I pay at most that plus
+   the *slip allowance*, which is 0 if I act on time.
+   - A late tick adds the holding cost of the level that it was spent in.
+   - An early step adds the ready level's holding cost, or the restart that was paid if that's less.
+   - Lingering is no slip.
 2. I'm told to occupy the deepest of these: the level that I'm in, the level that would be cheapest
    if the idle spell ended with this tick, and, once the linger time is over, any affordable level
    among the policy's steps that's no deeper than the goal. So a level that's never cheapest is
@@ -24,7 +27,8 @@
      doesn't start it again.
    - The *goal* is the planner's level for a spell that lasts from its start to the expected time.
    - A level is *affordable* if, after moving there, the bound in rule 1 would hold over all my
-     spells, both if work came later in this tick and if it came at the next.
+     spells, both if work came later in this tick and if it came at the next. The current spell's
+     late ticks count toward the allowance.
 3. While my resource is idle it only sleeps more deeply, and while it's in use it stays ready. Once
    I've reported an arrival, whatever time I gave, I'm told to stay ready until I release it.
 4. If I wait until I'm told to ask again, I miss no step, and I'm not woken for nothing, with a
@@ -34,7 +38,7 @@
 6. If I act on time and work never comes before it's expected, I never pay more than I would without
    forecasts. A time that was expected during a spell still counts as expected, even if that
    forecast was then replaced or withdrawn.
-7. A resource with no linger time answers as it did before there were linger times, and as fast.
+7. A resource with no linger time answers as it would if there were no linger times, and as fast.
 8. A spell that's shorter than the linger time never changes what's been learned, or ends a forecast
    of mine whose time is still to come.
 

@@ -195,13 +195,18 @@ you **act on time**:
 - If work arrives in that same tick, call `arrive` instead. If the resource had already stepped in
   that tick, and is deeper than the planner's level, it's counted in `costs.early_steps`.
 
-Each of those slips adds at most one tick of the ready level's holding cost to the bound. A wrong
-forecast is no slip in itself.
+With those slips, the bound is twice the planner's cost plus `costs.slip_allowance`. No slip adds
+more to that than you paid for it:
+- A late tick adds the holding cost of the level that it was spent in.
+- An early step adds the ready level's holding cost, or the restart that was paid if that's less.
+
+What's affordable goes by this bound, with the current spell's late ticks included. A wrong forecast
+is no slip in itself.
 
 On a real clock you can't always avoid an early step, since a timer fires as its tick begins and
 work may come later in that tick. That matters little if a tick of staying ready costs far less than
 any restart. If it costs more, you can pay many times what the planner does, so use shorter ticks.
-Early steps add nothing to the bound if the resource uses no forecasts, and no threshold in
+Early steps alone can't take you past double if the resource uses no forecasts, and no threshold in
 `policy.steps` had to be rounded, as in the first example.
 
 ## What's proved
@@ -210,11 +215,11 @@ forecasts* if it doesn't learn, and has never been given one.
 
 **The bound**
 - Over any sequence of arrivals, a caller who acts on time pays at most twice what the planner does,
-  in holding and restarts together (`serve_on_time` in proved.stet).
-- However a resource is called, you pay at most twice what the planner does, plus the ready level's
-  holding cost for each late tick and each early step. A late tick adds that much even if it really
-  cost far less, and wrong forecasts in later spells can spend the difference.
-- Without forecasts, if no threshold had to be rounded, early steps add nothing to that bound.
+  in holding and restarts together, and has a slip allowance of 0 (`serve_on_time` in proved.stet).
+- However a resource is called, you pay at most twice what the planner does, plus the slip
+  allowance.
+- Without forecasts, if no threshold had to be rounded, a caller who's never late pays at most twice
+  what the planner does, even with early steps.
 - If you act on time, and work doesn't come before it's expected, a spell costs no more than it
   would without forecasts (`idle_on_time` in proved.stet). Every time that was expected from the
   release on counts, even if it was learned, or was later replaced or withdrawn.
@@ -255,6 +260,7 @@ forecasts* if it doesn't learn, and has never been given one.
   those are the ticks in a level that wasn't the cheapest.
 - `early_steps` counts exactly the arrivals that came in the same tick as a step, and found the
   resource deeper than the planner's level. In a spell of no length, the planner stays ready.
+- `slip_allowance` is exactly the sum of what those slips add, and is never more than you paid.
 
 **Refusals and panics**
 - A list of levels is refused just if it's empty, or its first level doesn't restart for free.

@@ -1,6 +1,6 @@
 // What a resource's idle spells have cost, beside what they would have cost the planner.
 
-import ./levels { Ticks, least_cost, ready }
+import ./levels { Ticks, least_cost }
 import ./policy { Policy }
 import ./spell { Savings, Spell, Total, ample_savings, early_step_allowance }
 
@@ -28,23 +28,20 @@ pub data Costs {
   slip_allowance: i128 = 0,
 }
 
-// Returns all that was paid. It's at most twice `planner`, plus the ready level's holding cost for
-// each late tick and each early step.
+// Returns all that was paid. It's at most twice `planner`, plus `slip_allowance`.
 pub fn Costs.total(self) -> i128 {
   claim result == @holding + @restart
 
   @holding + @restart
 }
 
-// Returns how far these costs are below the bound, up to what's ample. The whole amount may not fit
-// in an i128.
-internal fn Costs.savings(self, policy: Policy) -> Savings {
-  proved require @headroom(policy) >= 0 and cannot_overflow(self)
-  claim result == min(@headroom(policy), ample_savings)
+// Returns how far these costs are below the bound, up to what's ample.
+internal fn Costs.savings(self) -> Savings {
+  proved require @headroom() >= 0 and cannot_overflow(self)
+  claim result == min(@headroom(), ample_savings)
 
-  for_slips = i128(policy.levels[ready].holding) * (i128(@late_ticks) + @early_steps)
-  over_double = @total() - 2 * @planner
-  min(for_slips, ample_savings + over_double) - over_double
+  // The bound itself may not fit in an i128.
+  min(2 * @planner - (@total() - @slip_allowance), ample_savings)
 }
 
 // Adds a spell that an arrival has just ended.
@@ -71,9 +68,7 @@ internal fn Costs.add(edit self, spell: Spell, policy: Policy) {
 }
 
 // How far the costs are below the bound.
-pub spec fn Costs.headroom(self, policy: Policy) -> Int {
-  2 * @planner + policy.levels[ready].holding * (@late_ticks + @early_steps) - (@holding + @restart)
-}
+pub spec fn Costs.headroom(self) -> Int { 2 * @planner + @slip_allowance - (@holding + @restart) }
 
 // Each total is limited by a time or a count, which keeps it inside its type.
 pub spec fn cannot_overflow(costs: Costs) -> Bool {

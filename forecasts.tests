@@ -102,11 +102,11 @@ test "a forecast of the last tick is answered at once, and exactly" {
   expect vault.costs.total() == end and vault.costs.planner == 1 << 62
 }
 
-test "savings that wouldn't fit in an i128 don't overflow" {
+test "a bound that wouldn't fit in an i128 doesn't overflow" {
   most = Int.max_value()
   var furnace = resource_of(levels_of([(most, 0), (most - 1, 0), (most - 2, 5)]))
 
-  // Each early step and each late tick adds the largest price to the bound.
+  // Each late tick adds the largest price to the bound. The early steps restart for free.
   for _ in 0..100 {
     _ = furnace.release(0)
     _ = furnace.advise(0)

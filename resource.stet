@@ -30,8 +30,6 @@ pub type Resource {
 }
   // The bound, however the resource is called. A caller who's on time pays at most double.
   claim @costs.holding + @costs.restart <= 2 * @costs.planner + @costs.slip_allowance
-  claim @costs.holding + @costs.restart
-    <= 2 * @costs.planner + @policy.levels[ready].holding * (@costs.late_ticks + @costs.early_steps)
 
   // The allowance is never more than was paid, and is 0 for a caller who's on time.
   claim 0 <= @costs.slip_allowance <= @costs.holding + @costs.restart
@@ -55,7 +53,7 @@ pub type Resource {
 
   // A spell knows what the earlier ones saved, unless it has expected nothing.
   claim if @spell is some(spell) {
-    spell.savings == min(@costs.headroom(@policy), ample_savings)
+    spell.savings == min(@costs.headroom(), ample_savings)
       or (spell.savings == 0 and spell.expected_length == 0)
   }
 
@@ -330,7 +328,7 @@ fn Resource.expect_length(edit self, length: Ticks) {
 
   if edit @spell is some(spell) {
     spell.expected_length = length
-    spell.savings = @costs.savings(@policy)
+    spell.savings = @costs.savings()
   }
 }
 
@@ -404,18 +402,17 @@ spec fn Resource.forecast_allows(self, index: Size) -> Bool {
   since = @idle_since() else return false
   @clock - since >= @linger
     and not is_too_deep(@policy.levels, index, @expected_length(@clock))
-    and @would_keep_bound(level, 0, 1)
+    and @would_keep_bound(level, 0, min(@policy.levels[ready].holding, level.restart))
     and @would_keep_bound(level, 1, 0)
 }
 
 // The bound would hold over all the spells if it moved to this level now, and work came after
-// `wait` ticks and added this many early steps.
-spec fn Resource.would_keep_bound(self, level: Level, wait: Int, early_steps: Int) -> Bool {
+// `wait` ticks and added this much to the allowance.
+spec fn Resource.would_keep_bound(self, level: Level, wait: Int, added: Int) -> Bool {
   since = @idle_since() else return false
   paid = @holding_so_far() + level.holding * wait + @costs.restart + level.restart
   planner = @costs.planner + least_cost(@policy.levels, @clock + wait - since)
-  slips = @late_ticks_so_far() + @costs.early_steps + early_steps
-  paid <= 2 * planner + @policy.levels[ready].holding * slips
+  paid <= 2 * planner + @allowance_so_far() + added
 }
 
 // If nothing were called before this time, asking then would move the resource. `advise` claims so.

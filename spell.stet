@@ -169,12 +169,11 @@ fn Spell.can_take_early(self, policy: Policy, step: Step, length: Ticks) -> Bool
   if step.after >= @expected_length or length < @linger { return false }
 
   level = policy.levels[step.level]
-  per_slip = i128(policy.levels[ready].holding)
-  room = @savings + per_slip * @late_ticks
+  room = @savings + @late_holding
   paid = @holding + i128(@level(policy).holding) * (length - @length) + level.restart
 
   // Work could come later in this tick, which would make the step early, or at the next tick.
-  paid - 2 * policy.planner_cost(u64(length)) <= room + per_slip
+  paid - 2 * policy.planner_cost(u64(length)) <= room + early_step_allowance(policy, level)
     and paid + level.holding - 2 * policy.planner_cost(u64(length) + 1) <= room
 }
 
@@ -184,7 +183,7 @@ pub fn Spell.restart(self, policy: Policy) -> Total {
   claim result == policy.levels[level_reached(policy.steps, @taken)].restart
   claim @holding + result
     <= @budget(policy, @length)
-      + if @would_end_early(policy) { policy.levels[ready].holding } else { 0 }
+      + if @would_end_early(policy) { early_step_allowance(policy, @prices(policy)) } else { 0 }
   claim if has_whole_thresholds(policy) and @is_usual(policy) {
     result <= least_cost(policy.levels, @length)
   }
@@ -239,10 +238,11 @@ pub spec fn Spell.follows(self, policy: Policy) -> Bool {
     and @late_holding <= @holding
     and @late_holding <= ready_holding * @late_ticks
     and @holding <= ready_holding * @length
-    and @holding <= least_cost(policy.levels, @length) + ready_holding * @late_ticks
+    and @holding <= least_cost(policy.levels, @length) + @late_holding
     and (entered <= @length
       or @holding + @prices(policy).restart
-        <= @budget(policy, @length) + if @has_just_stepped { ready_holding } else { 0 })
+        <= @budget(policy, @length)
+          + if @has_just_stepped { early_step_allowance(policy, @prices(policy)) } else { 0 })
     and (entered <= @length + 1
       or @holding + @prices(policy).holding + @prices(policy).restart
         <= @budget(policy, @length + 1))
@@ -265,7 +265,7 @@ pub spec fn Spell.holding_at(self, policy: Policy, length: Int) -> Int {
 
 // The most that the spell may cost if it ends at this length, with no more slips.
 pub spec fn Spell.budget(self, policy: Policy, length: Int) -> Int {
-  @savings + 2 * least_cost(policy.levels, length) + policy.levels[ready].holding * @late_ticks
+  @savings + 2 * least_cost(policy.levels, length) + @late_holding
 }
 
 pub spec fn Spell.is_early_choice(self, policy: Policy, step: Step, length: Int) -> Bool {
@@ -275,7 +275,7 @@ pub spec fn Spell.is_early_choice(self, policy: Policy, step: Step, length: Int)
   paid = @holding_at(policy, length) + level.restart
   step.after < @expected_length
     and length >= @linger
-    and paid <= @budget(policy, length) + policy.levels[ready].holding
+    and paid <= @budget(policy, length) + early_step_allowance(policy, level)
     and paid + level.holding <= @budget(policy, length + 1)
 }
 

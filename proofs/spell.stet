@@ -66,8 +66,7 @@ proof fn holding_keeps_bound(spell: Spell, policy: Policy, on_time_until: Ticks,
 
   claim spell.holding_at(policy, length) <= ready_rate * length
   claim spell.holding_at(policy, length)
-    <= least_cost(policy.levels, length)
-      + ready_rate * (spell.late_ticks + (length - on_time_until))
+    <= least_cost(policy.levels, length) + spell.late_holding + rate * (length - on_time_until)
 
   // The ticks that are on time cost no more than they add to the planner's bill.
   if on_time_until > spell.length {
