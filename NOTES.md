@@ -1,15 +1,7 @@
 # Notes
 
 ## Open questions about the spec
-- **Should a linger time that's longer than the first threshold be kept in full?** The ticket says to
-  stay ready for any number of ticks, but that breaks rule 1, which it doesn't lift. If the radio
-  stayed ready for 6, a spell of 100 would cost 266 to the planner's 130. We keep the rule: any
-  linger time is accepted, and holds back a forecast's steps for all of its length, but never a
-  usual step. So that radio goes to standby at 5, and a linger time does nothing without forecasts.
-  - One alternative is to stay ready past the threshold when earlier spells have saved enough. That
-    keeps rule 1, but gives up rule 6, since a resource that had saved by forecasts would linger
-    longer, and could end up paying more. It also gives up the usual level in rule 2.
-  - The other is to stay ready in full, and add those ticks to the bound, as late ones are.
+None.
 
 ## Rules that must always hold
 1. If I act on time, I never pay more than twice what a planner who knew every arrival would,
@@ -41,6 +33,7 @@
 7. A resource with no linger time answers as it would if there were no linger times, and as fast.
 8. A spell that's shorter than the linger time never changes what's been learned, or ends a forecast
    of mine whose time is still to come.
+9. Lingering never delays one of the policy's own steps.
 
 ## Other rules
 - Prices whose thresholds need rounding are accepted.

@@ -50,6 +50,9 @@ times the steps, which is about 5 ms for a thousand of each. The other calls are
 With a forecast they search the ticks too, which takes about 12 µs for a thousand levels, at the
 largest prices and times.
 
+A resource can't be saved, so a restart of your program loses its savings and what it learned (see
+Forecasts). The bound holds for each new one.
+
 ## Forecasts
 A resource whose work comes on a schedule would wait out every threshold each time, and pay double
 forever. If you know when work is next expected, say so:
