@@ -311,7 +311,7 @@ pub fn Resource.arrive(edit self, now: Ticks) -> Size fails TimeWentBackward {
   @set_clock(max(now, @clock))
   level = @level()
   expected_at = @expected_at.take()
-  if @spell.take() is some(spell) {
+  if @spell is some(spell) {
     @costs.add(spell, @policy)
     if spell.length < @linger {
       if expected_at is some(time) and time > @clock { @expected_at = time }
@@ -320,6 +320,7 @@ pub fn Resource.arrive(edit self, now: Ticks) -> Size fails TimeWentBackward {
     }
   }
 
+  @spell = none  // Using `take` above would copy the spell, which is slower.
   level
 }
 

@@ -66,8 +66,11 @@ pub inline fn Spell.extend(edit self, policy: Policy, length: Ticks) {
 
   rate = i128(@level(policy).holding)
   @holding += rate * (length - @length)
-  @late_ticks += length - on_time_until
-  @late_holding += rate * (length - on_time_until)
+  if on_time_until < length {
+    @late_ticks += length - on_time_until
+    @late_holding += rate * (length - on_time_until)
+  }
+
   if length > @length { @has_just_stepped = false }
   @length = length
 }
