@@ -73,10 +73,9 @@ proof fn holding_keeps_bound(spell: Spell, policy: Policy, on_time_until: Ticks,
     keeps_pace_until_next_step(policy, spell.taken, spell.length, on_time_until)
   }
 
-  // A late tick costs no more than a tick of staying ready, and nor does any other.
+  // The late ones don't lower that bill, and no tick costs more than one of staying ready.
   least_cost_grows(policy.levels, on_time_until, length)
   holds_for_no_more_than_ready(policy, spell.taken)
-  prove rate * (length - on_time_until) <= ready_rate * (length - on_time_until)
 }
 
 // While the level is ahead of the planner's, the budget grows faster than the holding cost.
