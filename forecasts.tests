@@ -169,3 +169,35 @@ test "once it has saved enough, a wrong guess costs the whole restart" {
   expect idle(edit radio, 600, 601, none) == Outcome { moves: [(600, 2)], paid: 130 }
   expect radio.costs.total() <= 2 * radio.costs.planner and has_no_slips(radio.costs)
 }
+
+test "withdrawing a forecast whose step is due leaves only the ticks that were already late" {
+  (now, late_ticks, allowance) = each((2, 0, 0), (4, 2, 20))
+  var radio = resource_of(radio())
+  _ = radio.release(0)
+  expect radio.forecast(0, 100) == Advice { level: 0, ask_again_at: 2 }
+  expect radio.forecast(now, now) == Advice { level: 0, ask_again_at: 5 }
+  _ = radio.arrive(5)
+  expect radio.costs.total() == 50 and radio.costs.planner == 50 and radio.costs.early_steps == 0
+  expect radio.costs.late_ticks == late_ticks and radio.costs.slip_allowance == allowance
+}
+
+test "a forecast follows levels that are out of order, and skips one that's never cheapest" {
+  var resource = resource_of(levels_of([(10, 0), (0, 130), (9, 20), (4, 30)]))
+  _ = resource.release(0)
+  expect resource.forecast(0, 100) == Advice { level: 0, ask_again_at: 2 }
+  expect resource.advise(2) == Advice { level: 3, ask_again_at: 19 }
+  expect resource.advise(19) == Advice { level: 1, ask_again_at: none }
+  expect resource.arrive(100) == 1
+  expect resource.costs.total() == 218 and resource.costs.planner == 130
+}
+
+test "a forecast can't move a resource that has only a ready level" {
+  var resource = resource_of(levels_of([(7, 0)]))
+  stay_ready = Advice { level: 0, ask_again_at: none }
+  expect resource.release(0) == stay_ready
+  expect resource.forecast(0, 100) == stay_ready
+  expect resource.advise(50) == stay_ready
+  _ = resource.arrive(100)
+  expect resource.costs.total() == 700 and resource.costs.planner == 700
+  expect has_no_slips(resource.costs)
+}

@@ -111,3 +111,11 @@ test "a linger time that ends after the last tick is never over" {
   expect radio.release(end - 2) == Advice { level: 0, ask_again_at: none }
   expect radio.advise(end) == Advice { level: 0, ask_again_at: none }
 }
+
+test "learning counts the linger time as part of a spell" {
+  var radio = Resource.learning(Policy.new(radio()), linger: 3)
+  for start in [0, 7, 14] { _ = idle(edit radio, start, start + 7, none) }
+  expect radio.costs.total() == 264 and radio.costs.planner == 174
+  expect radio.release(21) == Advice { level: 0, ask_again_at: 24 }
+  expect radio.advise(24) == Advice { level: 1, ask_again_at: 46 }
+}

@@ -1,4 +1,4 @@
-import ./helpers { SmallLevels, levels_of, plain_level, plain_planner_cost, radio }
+import ./helpers { SmallLevels, has_no_slips, levels_of, plain_level, plain_planner_cost, radio }
 import ./levels { Level }
 
 fn new_radio() -> Resource { Resource.new(Policy.new(radio())) }
@@ -202,4 +202,17 @@ test "any calls, on time or not, agree with a meter" (small: SmallLevels, calls:
 
     expect resource.level() == level and resource.costs == settled
   }
+}
+
+test "the clock is the latest time, and a spell keeps its start until an arrival" {
+  var radio = new_radio()
+  expect radio.clock == 0 and radio.idle_since() is none
+  _ = radio.release(10)
+  _ = radio.advise(15)
+  _ = radio.release(18)
+  expect radio.clock == 18 and radio.idle_since() == 10
+  expect radio.arrive(13) == 1
+  expect radio.clock == 18 and radio.idle_since() is none
+  expect radio.costs.spells == 1 and radio.costs.idle_ticks == 8
+  expect radio.costs.total() == 92 and radio.costs.planner == 62 and has_no_slips(radio.costs)
 }

@@ -1,5 +1,5 @@
 // What a straggler's spell leaves of forecasts and learning, as a user of the package meets it.
-import ./doze { Policy, Resource, Ticks }
+import ./doze { Advice, Policy, Resource, Ticks }
 import ./helpers { has_no_slips, idle, radio }
 
 test "a straggler after each packet undoes neither forecasts nor learning" {
@@ -78,4 +78,22 @@ test "a learned time isn't carried past a straggler, so the next spell gets the 
   var radio = trained_radio()
   _ = idle(edit radio, 300, 302, none)
   expect idle(edit radio, 399, 499, none).moves == [(402, 1), (414, 2)]
+}
+
+test "a straggler's spell isn't one of the first three" {
+  var radio = Resource.learning(Policy.new(radio()), linger: 3)
+  for end in [100, 102, 202] { _ = idle(edit radio, radio.clock, end, none) }
+  expect radio.release(202) == Advice { level: 0, ask_again_at: 207 }
+  _ = idle(edit radio, 202, 302, none)
+  expect radio.costs.total() == 800 and radio.costs.planner == 410
+  expect radio.release(302) == Advice { level: 0, ask_again_at: 305 }
+}
+
+test "it's the latest forecast that a straggler keeps" {
+  var radio = expectant_radio(3)
+  is_replaced = each(false, true)
+  if is_replaced { _ = radio.forecast(1, 20) }
+  _ = radio.arrive(2)
+  expect radio.release(2) == Advice { level: 0, ask_again_at: 5 }
+  expect radio.advise(5) == Advice { level: 1, ask_again_at: if is_replaced { 27 } else { 17 } }
 }
