@@ -6,7 +6,7 @@ import ./costs { Costs, cannot_overflow }
 import ./levels { Level, Ticks, best_level, is_cheapest, least_cost, least_cost_grows, ready }
 import ./policy {
   Advice, Policy, cheapest_until_next_step, has_whole_thresholds, is_deeper, more_steps_go_deeper,
-  steps_reach_best_level,
+  shortest, steps_reach_best_level,
 }
 import ./spell { Spell, ample_savings, is_too_deep, too_deep_until_entered }
 
@@ -44,7 +44,10 @@ pub type Resource {
   }
 
   claim cannot_overflow(@costs) and @costs.idle_ticks + (@spell?.length else 0) <= @clock
-  claim if @spell is some(spell) { spell.follows(@policy) and spell.linger == @linger }
+  claim if @spell is some(spell) {
+    spell.follows(@policy)
+      and (spell.length >= @linger or shortest(@policy.steps, spell.taken) <= spell.length + 1)
+  }
 
   // It stays ready while it lingers, whatever is called, until the policy's own first step is due.
   claim if @idle_since() is some(since) and @clock - since < @linger {
@@ -179,7 +182,7 @@ pub fn Resource.release(edit self, now: Ticks) -> Advice fails TimeWentBackward 
 
   @set_clock(now)
   if @spell is none {
-    @spell = Spell { linger: @linger }
+    @spell = Spell {}
     length = if @expected_at is some(time) { time - now } else { @learned_length() }
     if length > 0 { @expect_length(length) }
   }
@@ -264,7 +267,7 @@ pub fn Resource.advise(edit self, now: Ticks) -> Advice fails TimeWentBackward {
 
   @set_clock(now)
   spec taken = @spell?.taken else 0
-  if edit @spell is some(spell) { spell.step_down(@policy) }
+  if edit @spell is some(spell) { spell.step_down(@policy, @linger) }
   proof if @spell is some(spell) { steps_lead_to_deepest_choice(self, spell, taken) }
   @standing_advice()
 }
@@ -341,12 +344,16 @@ fn Resource.learned_length(self) -> Ticks {
 // Every call starts here, and inlining it saves a quarter of their time.
 inline fn Resource.set_clock(edit self, now: Ticks) {
   if now < @clock { fail TimeWentBackward { now, latest: @clock } }
-  if edit @spell is some(spell) { spell.extend(@policy, spell.length + (now - @clock)) }
+  if edit @spell is some(spell) {
+    spell.extend(@policy, @linger, spell.length + (now - @clock))
+  }
+
   @clock = now
 }
 
 // If a step is overdue, this says to ask at once. The time that it fell due would be refused.
-internal fn Resource.standing_advice(self) -> Advice {
+// Every call but `arrive` ends here, so it's inlined, for speed.
+internal inline fn Resource.standing_advice(self) -> Advice {
   claim @is_time_to_ask(result.ask_again_at)
 
   Advice { level: @level(), ask_again_at: @next_step_at() }
@@ -355,7 +362,7 @@ internal fn Resource.standing_advice(self) -> Advice {
 // A step that falls after the largest time can never be due, so it counts as none.
 fn Resource.next_step_at(self) -> Ticks? {
   spell = try @spell
-  after = try spell.next_step_at(@policy)
+  after = try spell.next_step_at(@policy, @linger)
   try (@clock - spell.length).checked_add(after)
 }
 
@@ -418,7 +425,7 @@ spec fn Resource.would_keep_bound(self, level: Level, wait: Int, added: Int) -> 
 
 // If nothing were called before this time, asking then would move the resource. `advise` claims so.
 pub spec fn Resource.is_due_at(self, time: Int) -> Bool {
-  @spell is some(spell) and spell.is_due_at(@policy, spell.length + (time - @clock))
+  @spell is some(spell) and spell.is_due_at(@policy, @linger, spell.length + (time - @clock))
 }
 
 // A caller who waits until then won't be refused, misses no step, and isn't woken for nothing.
@@ -446,7 +453,7 @@ spec fn Resource.allowance_so_far(self) -> Int {
 // The ticks that will be late if nothing is called before this time.
 pub spec fn Resource.late_ticks_until(self, time: Int) -> Int {
   spell = @spell else return 0
-  spell.ticks_due(@policy, spell.length + (time - @clock))
+  spell.ticks_due(@policy, @linger, spell.length + (time - @clock))
 }
 
 spec fn Resource.idle_rate(self) -> Int {

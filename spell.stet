@@ -1,6 +1,9 @@
 // One idle spell, and what it has cost so far. The factor of two comes from here: the holding costs
 // no more than the planner's bill, and neither does the restart. A forecast can bring a step
 // forward, to where its restart is more than that bill, but only if the bound has room for it.
+//
+// No step is brought forward until the spell is as long as the resource's `linger` time. The usual
+// steps don't wait for that, since staying ready past the first of them could break the bound.
 
 part proofs/spell
 
@@ -37,31 +40,26 @@ pub data Spell {
   // The steps that fall before this length lead to the goal, so 0 asks for nothing.
   expected_length: Ticks = 0,
   savings: Savings = 0,
-
-  // No step is taken early before this length. The usual steps don't wait for it, since staying
-  // ready past the first of them could break the bound.
-  linger: Ticks = 0,
 }
 
 // Charges for the ticks that bring the spell to this length, which were spent in its current level.
 // Nearly every call runs this and `next_step_at`, so both are inlined, for speed.
-pub inline fn Spell.extend(edit self, policy: Policy, length: Ticks) {
+pub inline fn Spell.extend(edit self, policy: Policy, linger: Ticks, length: Ticks) {
   proved require @follows(policy) and length >= @length
   claim @follows(policy) and @length == length and @taken == old @taken
   claim @expected_length == old @expected_length and @savings == old @savings
-  claim @linger == old @linger
   claim @has_just_stepped == (old @has_just_stepped and length == old @length)
   claim @holding == (old self).holding_at(policy, length)
-  claim @late_ticks == old @late_ticks + (old self).ticks_due(policy, length)
+  claim @late_ticks == old @late_ticks + (old self).ticks_due(policy, linger, length)
   claim @late_holding
-    == old @late_holding + @prices(policy).holding * (old self).ticks_due(policy, length)
-  claim @is_due_at(policy, length) == (old self).is_due_at(policy, length)
+    == old @late_holding + @prices(policy).holding * (old self).ticks_due(policy, linger, length)
+  claim @is_due_at(policy, linger, length) == (old self).is_due_at(policy, linger, length)
 
-  due_at = @next_step_at(policy)
+  due_at = @next_step_at(policy, linger)
   on_time_until = min(due_at else length, length)
 
-  proof ticks_due_start_at(self, policy, due_at, length)
-  proof holding_keeps_bound(self, policy, on_time_until, length)
+  proof ticks_due_start_at(self, policy, linger, due_at, length)
+  proof holding_keeps_bound(self, policy, linger, on_time_until, length)
   proof restart_stays_covered(self, policy, length)
 
   rate = i128(@level(policy).holding)
@@ -76,7 +74,7 @@ pub inline fn Spell.extend(edit self, policy: Policy, length: Ticks) {
 }
 
 // Takes the steps that are due.
-pub fn Spell.step_down(edit self, policy: Policy) {
+pub fn Spell.step_down(edit self, policy: Policy, linger: Ticks) {
   proved require @follows(policy)
   claim @follows(policy) and @taken >= old @taken
   claim self == Spell {
@@ -87,76 +85,87 @@ pub fn Spell.step_down(edit self, policy: Policy) {
 
   claim every index, step in policy.steps {
     (index < @taken)
-      == (index < old @taken or step.after <= @length or @is_early_choice(policy, step, @length))
+      == (index < old @taken
+        or step.after <= @length
+        or @is_early_choice(policy, linger, step, @length))
   }
 
-  claim (@taken > old @taken) == (old self).is_due_at(policy, @length)
-  claim not @is_due_at(policy, @length)
+  claim (@taken > old @taken) == (old self).is_due_at(policy, linger, @length)
+  claim not @is_due_at(policy, linger, @length)
 
   var taken = max(@taken, policy.steps_due(@length))
-  if @expected_length > @length { taken = @steps_affordable(policy, taken) }
+  if @expected_length > @length { taken = @steps_affordable(policy, linger, taken) }
 
   spec before = self
   if taken > @taken { @has_just_stepped = true }
   @taken = taken
 
-  proof step_keeps_bound(before, self, policy)
+  proof step_keeps_bound(before, self, policy, linger)
 }
 
 // Returns the first length, from this one on, at which a step will be due.
-pub inline fn Spell.next_step_at(self, policy: Policy) -> Ticks? {
+pub inline fn Spell.next_step_at(self, policy: Policy, linger: Ticks) -> Ticks? {
   proved require @follows(policy)
-  claim @is_first_due_at(policy, result)
+  claim @is_first_due_at(policy, linger, result)
 
   next = try policy.steps.get(@taken)
-  if @length < next.after < @expected_length { return @first_affordable_at(policy, next) }
+  if @length < next.after < @expected_length { return @first_affordable_at(policy, linger, next) }
   max(next.after, @length)
 }
 
 // Counts the steps up to the last that can be taken early, given that this many are due anyway.
-fn Spell.steps_affordable(self, policy: Policy, due: Size) -> Size {
+fn Spell.steps_affordable(self, policy: Policy, linger: Ticks, due: Size) -> Size {
   proved require @follows(policy) and due <= policy.steps.size
   claim due <= result <= policy.steps.size
   claim every index in due..policy.steps.size {
-    (index < result) == @is_early_choice(policy, policy.steps[index], @length)
+    (index < result) == @is_early_choice(policy, linger, policy.steps[index], @length)
   }
 
-  count = due + policy.steps[due..].partition_point(step => @can_take_early(policy, step, @length))
+  count = due
+    + policy.steps[due..].partition_point(step => @can_take_early(policy, linger, step, @length))
 
-  prove if count > due { @is_early_choice(policy, policy.steps[count - 1], @length) }
-  prove if count < policy.steps.size { not @is_early_choice(policy, policy.steps[count], @length) }
+  prove if count > due {
+    @is_early_choice(policy, linger, policy.steps[count - 1], @length)
+  }
+
+  prove if count < policy.steps.size {
+    not @is_early_choice(policy, linger, policy.steps[count], @length)
+  }
+
   prove every index in due..policy.steps.size {
-    (index < count) == @is_early_choice(policy, policy.steps[index], @length)
+    (index < count) == @is_early_choice(policy, linger, policy.steps[index], @length)
   } by {
     if index < count - 1 {
-      earlier_steps_are_choices_too(self, policy, index, count - 1)
+      earlier_steps_are_choices_too(self, policy, linger, index, count - 1)
     }
 
-    if index > count { earlier_steps_are_choices_too(self, policy, count, index) }
+    if index > count {
+      earlier_steps_are_choices_too(self, policy, linger, count, index)
+    }
   }
 
   count
 }
 
 // Returns the first length at which the next step can be taken early, or else its usual time.
-fn Spell.first_affordable_at(self, policy: Policy, next: Step) -> Ticks {
+fn Spell.first_affordable_at(self, policy: Policy, linger: Ticks, next: Step) -> Ticks {
   proved require @follows(policy) and policy.steps.get(@taken) == next and @length < next.after
   claim @length <= result <= next.after
   claim every length in @length..next.after {
-    @is_early_choice(policy, next, length) == (length >= result)
+    @is_early_choice(policy, linger, next, length) == (length >= result)
   }
 
   usual_wait = next.after - @length
-  first =
-    @length + usual_wait.partition_point(wait => not @can_take_early(policy, next, @length + wait))
+  first = @length
+    + usual_wait.partition_point(wait => not @can_take_early(policy, linger, next, @length + wait))
 
   prove every length in @length..next.after {
-    @is_early_choice(policy, next, length) == (length >= first)
+    @is_early_choice(policy, linger, next, length) == (length >= first)
   } by {
     if length < first {
-      stays_a_choice(self, policy, length, first - 1)
+      stays_a_choice(self, policy, linger, length, first - 1)
     } else {
-      stays_a_choice(self, policy, first, length)
+      stays_a_choice(self, policy, linger, first, length)
     }
   }
 
@@ -165,11 +174,11 @@ fn Spell.first_affordable_at(self, policy: Policy, next: Step) -> Ticks {
 
 // Whether a step leads no deeper than the goal, and the linger time will be over and the step
 // affordable once the spell has reached this length in its current level.
-fn Spell.can_take_early(self, policy: Policy, step: Step, length: Ticks) -> Bool {
+fn Spell.can_take_early(self, policy: Policy, linger: Ticks, step: Step, length: Ticks) -> Bool {
   proved require @follows(policy) and step.level < policy.levels.size and length >= @length
-  claim result == @is_early_choice(policy, step, length)
+  claim result == @is_early_choice(policy, linger, step, length)
 
-  if step.after >= @expected_length or length < @linger { return false }
+  if step.after >= @expected_length or length < linger { return false }
 
   level = policy.levels[step.level]
   room = @savings + @late_holding
@@ -230,13 +239,11 @@ pub fn Spell.level(self, policy: Policy) -> Level {
 // The claims are written in terms of these definitions.
 
 // The holding has cost no more than the planner's bill, apart from the late ticks. If the level is
-// ahead of the planner's, the budget covers its restart, both now and at the next tick. While it
-// lingers, no step is taken before its usual tick.
+// ahead of the planner's, the budget covers its restart, both now and at the next tick.
 pub spec fn Spell.follows(self, policy: Policy) -> Bool {
   ready_holding = policy.levels[ready].holding
   entered = shortest(policy.steps, @taken)
   @taken <= policy.steps.size
-    and (@length >= @linger or entered <= @length + 1)
     and @late_ticks <= @length
     and @late_holding <= @holding
     and @late_holding <= ready_holding * @late_ticks
@@ -271,37 +278,44 @@ pub spec fn Spell.budget(self, policy: Policy, length: Int) -> Int {
   @savings + 2 * least_cost(policy.levels, length) + @late_holding
 }
 
-pub spec fn Spell.is_early_choice(self, policy: Policy, step: Step, length: Int) -> Bool {
+pub spec fn Spell.is_early_choice(
+  self,
+  policy: Policy,
+  linger: Ticks,
+  step: Step,
+  length: Int,
+) -> Bool {
   opaque
 
   level = policy.levels.get(step.level) else return false
   paid = @holding_at(policy, length) + level.restart
   step.after < @expected_length
-    and length >= @linger
+    and length >= linger
     and paid <= @budget(policy, length) + early_step_allowance(policy, level)
     and paid + level.holding <= @budget(policy, length + 1)
 }
 
 // If the spell reached this length in its current level, `step_down` would move it.
-pub spec fn Spell.is_due_at(self, policy: Policy, length: Int) -> Bool {
+pub spec fn Spell.is_due_at(self, policy: Policy, linger: Ticks, length: Int) -> Bool {
   policy.steps.get(@taken) is some(next)
-    and (next.after <= length or @is_early_choice(policy, next, length))
+    and (next.after <= length or @is_early_choice(policy, linger, next, length))
 }
 
-pub spec fn Spell.is_first_due_at(self, policy: Policy, first: Ticks?) -> Bool {
+pub spec fn Spell.is_first_due_at(self, policy: Policy, linger: Ticks, first: Ticks?) -> Bool {
   (first is not some(due) or due >= @length) and every length: Ticks {
     if length >= @length {
-      @is_due_at(policy, length) == (first is some(due) and length >= due)
+      @is_due_at(policy, linger, length) == (first is some(due) and length >= due)
     }
   }
 }
 
 // Counts the ticks in which a step is due, from now until the spell has this length.
-pub spec fn Spell.ticks_due(self, policy: Policy, length: Int) -> Int {
+pub spec fn Spell.ticks_due(self, policy: Policy, linger: Ticks, length: Int) -> Int {
   decreases length - @length
 
   if length <= @length { return 0 }
-  @ticks_due(policy, length - 1) + if @is_due_at(policy, length - 1) { 1 } else { 0 }
+  @ticks_due(policy, linger, length - 1)
+    + if @is_due_at(policy, linger, length - 1) { 1 } else { 0 }
 }
 
 // A spell of this length would have been better spent in a shallower level. One of no length

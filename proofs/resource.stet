@@ -97,7 +97,7 @@ proof fn steps_lead_to_deepest_choice(resource: Resource, spell: Spell, before: 
     (index < spell.taken)
       == (index < before
         or step.after <= spell.length
-        or spell.is_early_choice(policy, step, spell.length))
+        or spell.is_early_choice(policy, resource.linger, step, spell.length))
   }
 
   claim resource.is_in_deepest_choice(policy.level_after(before))
@@ -126,7 +126,7 @@ proof fn choices_are_what_is_allowed(resource: Resource, spell: Spell, index: Si
 
   spec step = resource.policy.steps[index]
 
-  claim spell.is_early_choice(resource.policy, step, spell.length)
+  claim spell.is_early_choice(resource.policy, resource.linger, step, spell.length)
     == resource.forecast_allows(step.level)
 
   too_deep_until_entered(resource.policy, index + 1, spell.expected_length)

@@ -47,19 +47,32 @@ proof fn restart_is_in_the_bill(policy: Policy, taken: Size, length: Int) {
   cheapest_until_next_step(policy, taken, shortest(policy.steps, taken))
 }
 
-proof fn ticks_due_start_at(spell: Spell, policy: Policy, first: Ticks?, length: Ticks) {
-  require spell.is_first_due_at(policy, first) and length >= spell.length
+proof fn ticks_due_start_at(
+  spell: Spell,
+  policy: Policy,
+  linger: Ticks,
+  first: Ticks?,
+  length: Ticks,
+) {
+  require spell.is_first_due_at(policy, linger, first) and length >= spell.length
 
-  claim spell.ticks_due(policy, length) == if first is some(due) { max(length - due, 0) } else { 0 }
+  claim spell.ticks_due(policy, linger, length)
+    == if first is some(due) { max(length - due, 0) } else { 0 }
 
   decreases length
 
-  if length > spell.length { ticks_due_start_at(spell, policy, first, length - 1) }
+  if length > spell.length { ticks_due_start_at(spell, policy, linger, first, length - 1) }
 }
 
-proof fn holding_keeps_bound(spell: Spell, policy: Policy, on_time_until: Ticks, length: Ticks) {
+proof fn holding_keeps_bound(
+  spell: Spell,
+  policy: Policy,
+  linger: Ticks,
+  on_time_until: Ticks,
+  length: Ticks,
+) {
   require spell.follows(policy) and spell.length <= on_time_until <= length
-  require on_time_until == spell.length or not spell.is_due_at(policy, on_time_until - 1)
+  require on_time_until == spell.length or not spell.is_due_at(policy, linger, on_time_until - 1)
 
   spec rate = spell.prices(policy).holding
   spec ready_rate = policy.levels[ready].holding
@@ -103,7 +116,7 @@ proof fn restart_stays_covered(spell: Spell, policy: Policy, length: Ticks) {
 }
 
 // A step that's due by the usual rule is paid for by the next tick's bill.
-proof fn step_keeps_bound(before: Spell, after: Spell, policy: Policy) {
+proof fn step_keeps_bound(before: Spell, after: Spell, policy: Policy, linger: Ticks) {
   require before.follows(policy) and before.taken <= after.taken <= policy.steps.size
   require after == Spell {
     ..before,
@@ -113,12 +126,12 @@ proof fn step_keeps_bound(before: Spell, after: Spell, policy: Policy) {
 
   require after.taken == before.taken
     or policy.steps[after.taken - 1].after <= before.length
-    or before.is_early_choice(policy, policy.steps[after.taken - 1], before.length)
+    or before.is_early_choice(policy, linger, policy.steps[after.taken - 1], before.length)
 
   claim after.follows(policy)
   claim every step in policy.steps {
-    after.is_early_choice(policy, step, after.length)
-      == before.is_early_choice(policy, step, after.length)
+    after.is_early_choice(policy, linger, step, after.length)
+      == before.is_early_choice(policy, linger, step, after.length)
   }
 
   if after.taken > before.taken {
@@ -130,23 +143,35 @@ proof fn step_keeps_bound(before: Spell, after: Spell, policy: Policy) {
 
 // These two are why the searches can be binary.
 
-proof fn earlier_steps_are_choices_too(spell: Spell, policy: Policy, earlier: Size, later: Size) {
+proof fn earlier_steps_are_choices_too(
+  spell: Spell,
+  policy: Policy,
+  linger: Ticks,
+  earlier: Size,
+  later: Size,
+) {
   require earlier < later < policy.steps.size
 
-  claim if spell.is_early_choice(policy, policy.steps[later], spell.length) {
-    spell.is_early_choice(policy, policy.steps[earlier], spell.length)
+  claim if spell.is_early_choice(policy, linger, policy.steps[later], spell.length) {
+    spell.is_early_choice(policy, linger, policy.steps[earlier], spell.length)
   }
 
   later_steps_cost_more(policy, earlier, later)
 }
 
-proof fn stays_a_choice(spell: Spell, policy: Policy, shorter: Ticks, longer: Ticks) {
+proof fn stays_a_choice(
+  spell: Spell,
+  policy: Policy,
+  linger: Ticks,
+  shorter: Ticks,
+  longer: Ticks,
+) {
   require spell.taken < policy.steps.size and shorter <= longer < policy.steps[spell.taken].after
 
   spec next = policy.steps[spell.taken]
 
-  claim if spell.is_early_choice(policy, next, shorter) {
-    spell.is_early_choice(policy, next, longer)
+  claim if spell.is_early_choice(policy, linger, next, shorter) {
+    spell.is_early_choice(policy, linger, next, longer)
   }
 
   keeps_pace_until_next_step(policy, spell.taken, shorter, longer)
