@@ -10,16 +10,17 @@ import ./policy {
 }
 import ./spell { Spell, ample_savings, is_too_deep, too_deep_until_entered }
 
-// `clock` is the latest time that was given, and the spell runs up to it. There's no spell while
-// the resource is in use. `expected_at` is the caller's latest forecast for the current or the
-// coming spell, and is never a learned time.
+// The caller's forecast is in just one place. While the resource is in use, it's the time that's
+// held here. `release` turns that into the spell's expected length.
+type State = in_use(Ticks?) | idle(Spell)
+
+// `clock` is the latest time that was given, and a spell runs up to it.
 pub type Resource {
   pub readonly policy: Policy,
   pub readonly linger: Ticks,
   pub readonly clock: Ticks,
   pub readonly costs: Costs,
-  spell: Spell?,
-  expected_at: Ticks?,
+  state: State,
 
   // If it learns, the lengths of the last three spells, latest first, leaving out stragglers'. They
   // start as zeros, so it expects nothing until three have ended.
@@ -43,9 +44,11 @@ pub type Resource {
       <= 2 * @costs.planner + @policy.levels[ready].holding * @costs.late_ticks
   }
 
-  claim cannot_overflow(@costs) and @costs.idle_ticks + (@spell?.length else 0) <= @clock
-  claim if @spell is some(spell) {
+  claim cannot_overflow(@costs) and @costs.idle_ticks + @spell().length <= @clock
+  claim if @state is :idle(spell) {
     spell.follows(@policy)
+      and (not spell.is_forecast
+        or @clock - spell.length + spell.expected_length <= Int.max_value())
       and (spell.length >= @linger or shortest(@policy.steps, spell.taken) <= spell.length + 1)
   }
 
@@ -55,19 +58,22 @@ pub type Resource {
   }
 
   // A spell knows what the earlier ones saved, unless it has expected nothing.
-  claim if @spell is some(spell) {
+  claim if @state is :idle(spell) {
     spell.savings == min(@costs.headroom(), ample_savings)
       or (spell.savings == 0 and spell.expected_length == 0)
   }
 
   claim if not @uses_forecasts {
-    @expected_at is none
+    @forecast_from(@clock) is none
       and @recent_lengths is none
-      and (@spell is not some(spell) or spell.is_usual(@policy))
+      and (@state is not :idle(spell) or spell.is_usual(@policy))
   }
 
   claim every pub method except [forecast] { @uses_forecasts == old @uses_forecasts }
-  claim every pub method except [forecast, arrive] { @expected_at == old @expected_at }
+  claim every pub method except [forecast, arrive] {
+    @forecast_from(@clock) == (old self).forecast_from(@clock)
+  }
+
   claim every pub method { @policy == old @policy and @linger == old @linger }
 
   // What's been learned changes only when a spell ends that isn't a straggler's.
@@ -131,8 +137,7 @@ pub fn Resource.new(take policy: Policy, linger: Ticks = 0) -> Resource {
     linger,
     clock: 0,
     costs: Costs {},
-    spell: none,
-    expected_at: none,
+    state: :in_use(none),
     recent_lengths: none,
     uses_forecasts: false,
   }
@@ -150,7 +155,7 @@ pub fn Resource.learning(take policy: Policy, linger: Ticks = 0) -> Resource {
 
 // Returns the time that the current idle spell began, or none if the resource is in use.
 pub fn Resource.idle_since(self) -> Ticks? {
-  spell = try @spell
+  :idle(spell) = @state else return none
   @clock - spell.length
 }
 
@@ -159,7 +164,7 @@ pub fn Resource.level(self) -> Size {
   claim result < @policy.levels.size
   claim if @idle_since() is none { result == ready }
 
-  if @spell is some(spell) { @policy.level_after(spell.taken) } else { ready }
+  if @state is :idle(spell) { @policy.level_after(spell.taken) } else { ready }
 }
 
 // Says that all the work is done, which starts an idle spell unless one has already begun. Arrivals
@@ -181,9 +186,9 @@ pub fn Resource.release(edit self, now: Ticks) -> Advice fails TimeWentBackward 
   claim never panics
 
   @set_clock(now)
-  if @spell is none {
-    @spell = Spell {}
-    length = if @expected_at is some(time) { time - now } else { @learned_length() }
+  if @state is :in_use(expected_at) {
+    length = if expected_at is some(time) { time - now } else { @learned_length() }
+    @state = :idle(Spell { is_forecast: expected_at is not none })
     if length > 0 { @expect_length(length) }
   }
 
@@ -204,7 +209,7 @@ pub fn Resource.forecast(edit self, now: Ticks, expected_at: Ticks) -> Advice
   claim @level() == (old self).level() and @costs == old @costs
   claim if succeeds { result.level == @level() }
   claim if succeeds { @is_time_to_ask(result.ask_again_at) }
-  claim if succeeds { @expected_at == expected_at }
+  claim if succeeds { @forecast_from(now) == max(expected_at, now) }
   claim every start: Ticks {
     if succeeds and start >= now {
       @expected_length(start)
@@ -217,9 +222,11 @@ pub fn Resource.forecast(edit self, now: Ticks, expected_at: Ticks) -> Advice
 
   @set_clock(now)
   @uses_forecasts = true
-  @expected_at = expected_at
-  if @idle_since() is some(since) {
-    @expect_length(if expected_at > now { expected_at - since } else { 0 })
+  if edit @state is :idle(spell) {
+    spell.is_forecast = true
+    @expect_length(if expected_at > now { spell.length + (expected_at - now) } else { 0 })
+  } else {
+    @state = :in_use(expected_at)
   }
 
   @standing_advice()
@@ -266,9 +273,9 @@ pub fn Resource.advise(edit self, now: Ticks) -> Advice fails TimeWentBackward {
   claim never panics
 
   @set_clock(now)
-  spec taken = @spell?.taken else 0
-  if edit @spell is some(spell) { spell.step_down(@policy, @linger) }
-  proof if @spell is some(spell) { steps_lead_to_deepest_choice(self, spell, taken) }
+  spec taken = @spell().taken
+  if edit @state is :idle(spell) { spell.step_down(@policy, @linger) }
+  proof if @state is :idle(spell) { steps_lead_to_deepest_choice(self, spell, taken) }
   @standing_advice()
 }
 
@@ -300,8 +307,8 @@ pub fn Resource.arrive(edit self, now: Ticks) -> Size fails TimeWentBackward {
   }
 
   // A forecast outlives no other arrival, and none is made up.
-  claim if @expected_at is some(time) {
-    old @expected_at == time
+  claim if @forecast_from(@clock) is some(time) {
+    (old self).forecast_from(@clock) == time
       and time > @clock
       and (old self).idle_since() is some(since)
       and @clock - since < @linger
@@ -313,24 +320,26 @@ pub fn Resource.arrive(edit self, now: Ticks) -> Size fails TimeWentBackward {
 
   @set_clock(max(now, @clock))
   level = @level()
-  expected_at = @expected_at.take()
-  if @spell is some(spell) {
+  var kept: Ticks? = none
+  if @state is :idle(spell) {
     @costs.add(spell, @policy)
     if spell.length < @linger {
-      if expected_at is some(time) and time > @clock { @expected_at = time }
+      if spell.is_forecast and spell.expected_length > spell.length {
+        kept = @clock + (spell.expected_length - spell.length)
+      }
     } else if @recent_lengths is some(recent) {
       @recent_lengths = [spell.length, recent[0], recent[1]]
     }
   }
 
-  @spell = none  // Using `take` above would copy the spell, which is slower.
+  @state = :in_use(kept)
   level
 }
 
 fn Resource.expect_length(edit self, length: Ticks) {
   proved require @uses_forecasts
 
-  if edit @spell is some(spell) {
+  if edit @state is :idle(spell) {
     spell.expected_length = length
     spell.savings = @costs.savings()
   }
@@ -344,7 +353,7 @@ fn Resource.learned_length(self) -> Ticks {
 // Every call starts here, and inlining it saves a quarter of their time.
 inline fn Resource.set_clock(edit self, now: Ticks) {
   if now < @clock { fail TimeWentBackward { now, latest: @clock } }
-  if edit @spell is some(spell) {
+  if edit @state is :idle(spell) {
     spell.extend(@policy, @linger, spell.length + (now - @clock))
   }
 
@@ -361,7 +370,7 @@ internal inline fn Resource.standing_advice(self) -> Advice {
 
 // A step that falls after the largest time can never be due, so it counts as none.
 fn Resource.next_step_at(self) -> Ticks? {
-  spell = try @spell
+  :idle(spell) = @state else return none
   after = try spell.next_step_at(@policy, @linger)
   try (@clock - spell.length).checked_add(after)
 }
@@ -369,15 +378,30 @@ fn Resource.next_step_at(self) -> Ticks? {
 // The resource learns, or has been given a forecast.
 pub spec fn Resource.has_forecasts(self) -> Bool { @uses_forecasts }
 
+// The current spell, or an empty one while the resource is in use.
+spec fn Resource.spell(self) -> Spell {
+  if @state is :idle(spell) { spell } else { Spell {} }
+}
+
+// When the caller's latest forecast expects work, or `now` if that time has come. It's never a
+// learned time.
+spec fn Resource.forecast_from(self, now: Int) -> Int? {
+  match @state {
+    :in_use(some(time)) => max(time, now)
+    :idle(spell) if spell.is_forecast => max(@clock - spell.length + spell.expected_length, now)
+    else => none
+  }
+}
+
 // It moved to its level in the tick that its clock shows.
 pub spec fn Resource.has_just_stepped(self) -> Bool {
-  @spell is some(spell) and spell.has_just_stepped
+  @state is :idle(spell) and spell.has_just_stepped
 }
 
 // How long the current spell is expected to last, or else one that began at this time.
 pub spec fn Resource.expected_length(self, start: Int) -> Int {
-  if @spell is some(spell) { return spell.expected_length }
-  if @expected_at is some(time) { max(time - start, 0) } else { @learned_length() }
+  if @state is :idle(spell) { return spell.expected_length }
+  if @state is :in_use(some(time)) { max(time - start, 0) } else { @learned_length() }
 }
 
 // Its level is the deepest of these: the one that it was in, the one that the usual rule gives, and
@@ -385,7 +409,7 @@ pub spec fn Resource.expected_length(self, start: Int) -> Int {
 pub spec fn Resource.is_in_deepest_choice(self, previous: Size) -> Bool {
   opaque
 
-  spell = @spell else return false
+  :idle(spell) = @state else return false
   usual = @policy.advise(spell.length).level
   @is_as_deep_as(previous)
     and @is_as_deep_as(usual)
@@ -425,7 +449,7 @@ spec fn Resource.would_keep_bound(self, level: Level, wait: Int, added: Int) -> 
 
 // If nothing were called before this time, asking then would move the resource. `advise` claims so.
 pub spec fn Resource.is_due_at(self, time: Int) -> Bool {
-  @spell is some(spell) and spell.is_due_at(@policy, @linger, spell.length + (time - @clock))
+  @state is :idle(spell) and spell.is_due_at(@policy, @linger, spell.length + (time - @clock))
 }
 
 // A caller who waits until then won't be refused, misses no step, and isn't woken for nothing.
@@ -438,31 +462,27 @@ pub spec fn Resource.is_time_to_ask(self, ask_again_at: Ticks?) -> Bool {
 }
 
 // The holding cost of all the spells, including one that hasn't ended.
-pub spec fn Resource.holding_so_far(self) -> Int { @costs.holding + (@spell?.holding else 0) }
+pub spec fn Resource.holding_so_far(self) -> Int { @costs.holding + @spell().holding }
 
 // The late ticks of all the spells, including one that hasn't ended.
-pub spec fn Resource.late_ticks_so_far(self) -> Int {
-  @costs.late_ticks + (@spell?.late_ticks else 0)
-}
+pub spec fn Resource.late_ticks_so_far(self) -> Int { @costs.late_ticks + @spell().late_ticks }
 
 // The slip allowance of all the spells, including one that hasn't ended.
-spec fn Resource.allowance_so_far(self) -> Int {
-  @costs.slip_allowance + (@spell?.late_holding else 0)
-}
+spec fn Resource.allowance_so_far(self) -> Int { @costs.slip_allowance + @spell().late_holding }
 
 // The ticks that will be late if nothing is called before this time.
 pub spec fn Resource.late_ticks_until(self, time: Int) -> Int {
-  spell = @spell else return 0
+  :idle(spell) = @state else return 0
   spell.ticks_due(@policy, @linger, spell.length + (time - @clock))
 }
 
 spec fn Resource.idle_rate(self) -> Int {
-  if @spell is none { 0 } else { @policy.levels[@level()].holding }
+  if @state is :in_use(_) { 0 } else { @policy.levels[@level()].holding }
 }
 
 // No step in this spell has been late, and none would be early for this arrival.
 pub spec fn Resource.is_on_time_for(self, arrival: Int) -> Bool {
-  @spell is some(spell)
+  @state is :idle(spell)
     and spell.late_ticks == 0
     and (@clock < arrival or (@clock == arrival and not spell.has_just_stepped))
 }

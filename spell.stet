@@ -39,6 +39,10 @@ pub data Spell {
 
   // The steps that fall before this length lead to the goal, so 0 asks for nothing.
   expected_length: Ticks = 0,
+
+  // Whether that length is from the caller's forecast, which a straggler may leave standing.
+  is_forecast: Bool = false,
+
   savings: Savings = 0,
 }
 
@@ -47,7 +51,8 @@ pub data Spell {
 pub inline fn Spell.extend(edit self, policy: Policy, linger: Ticks, length: Ticks) {
   proved require @follows(policy) and length >= @length
   claim @follows(policy) and @length == length and @taken == old @taken
-  claim @expected_length == old @expected_length and @savings == old @savings
+  claim @expected_length == old @expected_length and @is_forecast == old @is_forecast
+  claim @savings == old @savings
   claim @has_just_stepped == (old @has_just_stepped and length == old @length)
   claim @holding == (old self).holding_at(policy, length)
   claim @late_ticks == old @late_ticks + (old self).ticks_due(policy, linger, length)

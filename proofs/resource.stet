@@ -11,7 +11,7 @@ pub proof fn usually_due_when_not_cheapest(resource: Resource, time: Ticks) {
     == (resource.idle_since() is some(since)
       and not is_cheapest(resource.policy.levels, resource.level(), time - since + 1))
 
-  if resource.spell is some(spell) {
+  if resource.state is :idle(spell) {
     spec length = spell.length + (time - resource.clock)
     cheapest_until_next_step(resource.policy, spell.taken, length + 1)
   }
@@ -27,7 +27,7 @@ pub proof fn usually_too_deep_only_at_a_step(resource: Resource, time: Ticks) {
     resource.has_just_stepped() and time == resource.clock
   }
 
-  if resource.spell is some(spell) {
+  if resource.state is :idle(spell) {
     too_deep_until_entered(resource.policy, spell.taken, spell.length + (time - resource.clock))
   }
 }
@@ -43,7 +43,7 @@ pub proof fn is_deep_enough_until_due(resource: Resource, since: Ticks, time: Ti
   claim level == usual
     or (resource.has_forecasts() and time - since >= resource.linger and is_deeper(level, usual))
 
-  if resource.spell is some(spell) {
+  if resource.state is :idle(spell) {
     spec due = resource.policy.steps_due(time - since)
     steps_reach_best_level(resource.policy, time - since)
     if due < spell.taken { more_steps_go_deeper(resource.policy, due, spell.taken) }
@@ -67,7 +67,7 @@ pub proof fn advice_is_not_too_deep(
   claim is_too_deep(policy.levels, previous, length)
     or not is_too_deep(policy.levels, resource.level(), length)
 
-  if resource.spell is some(spell) {
+  if resource.state is :idle(spell) {
     too_deep_until_entered(policy, spell.taken, length)
     too_deep_until_entered(policy, spell.taken, spell.expected_length)
     too_deep_until_entered(policy, policy.steps_due(spell.length), length)
@@ -81,7 +81,7 @@ pub proof fn restart_is_no_more_than_planners(resource: Resource, length: Ticks)
 
   claim policy.levels[resource.level()].restart <= best_level(policy.levels, length).restart
 
-  if resource.spell is some(spell) and length > 0 {
+  if resource.state is :idle(spell) and length > 0 {
     spec due = policy.steps_due(length - 1)
     too_deep_until_entered(policy, spell.taken, length)
     steps_reach_best_level(policy, length - 1)
@@ -92,7 +92,7 @@ pub proof fn restart_is_no_more_than_planners(resource: Resource, length: Ticks)
 proof fn steps_lead_to_deepest_choice(resource: Resource, spell: Spell, before: Size) {
   spec policy = resource.policy
 
-  require resource.spell == spell and before <= spell.taken
+  require resource.state == :idle(spell) and before <= spell.taken
   require every index, step in policy.steps {
     (index < spell.taken)
       == (index < before
@@ -122,7 +122,7 @@ proof fn steps_lead_to_deepest_choice(resource: Resource, spell: Spell, before: 
 // The spell's own test agrees with the one over all the spells, though its savings stop at what's
 // ample.
 proof fn choices_are_what_is_allowed(resource: Resource, spell: Spell, index: Size) {
-  require resource.spell == spell and index < resource.policy.steps.size
+  require resource.state == :idle(spell) and index < resource.policy.steps.size
 
   spec step = resource.policy.steps[index]
 
