@@ -57,7 +57,7 @@ pub type Resource {
     @level() == ready or (@policy.steps.first() is some(first) and first.after <= @clock - since)
   }
 
-  // A spell knows what the earlier ones saved, unless it has expected nothing.
+  // The spell's copy of the savings is right, unless it expects nothing, and so never reads it.
   claim if @state is :idle(spell) {
     spell.savings == min(@costs.headroom(), ample_savings)
       or (spell.savings == 0 and spell.expected_length == 0)
@@ -336,6 +336,7 @@ pub fn Resource.arrive(edit self, now: Ticks) -> Size fails TimeWentBackward {
   level
 }
 
+// Tells the spell how long it's expected to last, and what it may spend on that.
 fn Resource.expect_length(edit self, length: Ticks) {
   proved require @uses_forecasts
 

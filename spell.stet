@@ -43,6 +43,9 @@ pub data Spell {
   // Whether that length is from the caller's forecast, which a straggler may leave standing.
   is_forecast: Bool = false,
 
+  // A copy of `Costs.savings()`, which can't change during a spell. It's here for speed, since each
+  // probe of a search reads it. Only a spell that expects something searches, so it stays 0 until
+  // then. Copying it at every release would add up to a tenth to a resource without forecasts.
   savings: Savings = 0,
 }
 
