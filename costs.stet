@@ -46,7 +46,7 @@ internal fn Costs.savings(self) -> Savings {
 
 // Adds a spell that an arrival has just ended.
 internal fn Costs.add(edit self, spell: Spell, policy: Policy) {
-  proved require spell.follows(policy)
+  proved require spell.is_valid(policy)
   proved require cannot_overflow(self) and @idle_ticks + spell.length <= Int.max_value()
   claim cannot_overflow(self)
 
@@ -61,9 +61,9 @@ internal fn Costs.add(edit self, spell: Spell, policy: Policy) {
   @planner += policy.planner_cost(u64(spell.length))
   @late_ticks += spell.late_ticks
   @slip_allowance += spell.late_holding
-  if spell.would_end_early(policy) {
+  if spell.would_count_early_step(policy) {
     @early_steps += 1
-    @slip_allowance += early_step_allowance(policy, spell.level(policy))
+    @slip_allowance += early_step_allowance(policy, spell.level_prices(policy))
   }
 }
 

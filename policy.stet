@@ -47,7 +47,8 @@ pub fn Policy.new(levels: [Level]) -> Policy fails InvalidLevels {
 
   var steps = List<Step>(), current: Size = ready, since: u64 = 0
   loop {
-    invariant current == level_reached(steps, steps.size) and since == shortest(steps, steps.size)
+    invariant current == level_reached(steps, steps.size)
+      and since == entry_length(steps, steps.size)
     invariant every taken in 0..steps.size { is_right_after(levels, steps, taken) }
     decreases levels[current].holding
 
@@ -70,7 +71,7 @@ pub fn Policy.advise(self, idle_for: Ticks) -> Advice {
   claim never panics
 
   taken = @steps_due(idle_for)
-  Advice { level: @level_after(taken), ask_again_at: @next_step_at(taken) }
+  Advice { level: @level_after(taken), ask_again_at: @next_threshold(taken) }
 }
 
 // Counts the steps that a resource should have taken once it has been idle for this long.
@@ -88,7 +89,7 @@ internal fn Policy.level_after(self, taken: Size) -> Size {
   if taken == 0 { ready } else { @steps[taken - 1].level }
 }
 
-internal fn Policy.next_step_at(self, taken: Size) -> Ticks? { @steps.get(taken)?.after }
+internal fn Policy.next_threshold(self, taken: Size) -> Ticks? { @steps.get(taken)?.after }
 
 // Returns what a spell costs the planner, by a binary search of the steps.
 internal fn Policy.planner_cost(self, length: u64) -> i128 {
@@ -153,15 +154,15 @@ pub spec fn level_reached(steps: [Step], taken: Int) -> Int {
   if 0 < taken <= steps.size { steps[taken - 1].level } else { ready }
 }
 
-// The length of the shortest spell in which that many steps are taken.
-pub spec fn shortest(steps: [Step], taken: Int) -> Int {
+// The length of the shortest spell in which the usual rule enters the level after these steps.
+pub spec fn entry_length(steps: [Step], taken: Int) -> Int {
   if 0 < taken <= steps.size { steps[taken - 1].after + 1 } else { 0 }
 }
 
 // The level after these steps is the cheapest for every spell that ends before the next step.
 pub spec fn is_right_after(levels: [Level], steps: [Step], taken: Int) -> Bool {
   every length: u64 {
-    if shortest(steps, taken) <= length
+    if entry_length(steps, taken) <= length
         and (steps.get(taken) is not some(next) or length <= next.after) {
       is_cheapest(levels, level_reached(steps, taken), length)
     }
@@ -236,7 +237,7 @@ pub proof fn keeps_pace_until_next_step(policy: Policy, taken: Size, shorter: In
 
   decreases taken
 
-  if shortest(policy.steps, taken) <= longer {
+  if entry_length(policy.steps, taken) <= longer {
     // It's the cheapest at their end.
     cheapest_until_next_step(policy, taken, longer)
 
@@ -252,7 +253,8 @@ pub proof fn keeps_pace_until_next_step(policy: Policy, taken: Size, shorter: In
 // Once it's entered, a level is the cheapest until the next step is due, and never again after
 // that.
 pub proof fn cheapest_until_next_step(policy: Policy, taken: Size, length: Int) {
-  require taken <= policy.steps.size and shortest(policy.steps, taken) <= length <= u64.max_value()
+  require taken <= policy.steps.size
+    and entry_length(policy.steps, taken) <= length <= u64.max_value()
 
   claim is_cheapest(policy.levels, level_reached(policy.steps, taken), length)
     == (policy.steps.get(taken) is not some(next) or length <= next.after)

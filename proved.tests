@@ -76,7 +76,7 @@ test "an on-time caller pays at most double, however long it lingers" (
   expect costs.total() <= 2 * costs.planner and costs.late_ticks == 0 and costs.early_steps == 0
 }
 
-test "a straggler costs what it would without forecasts, whatever was saved" (
+test "a spell that's no longer than the linger time costs what it would without forecasts" (
   small: SmallLevels,
   learns: Bool,
   linger: Small,

@@ -6,7 +6,7 @@ import ./costs { Costs, cannot_overflow }
 import ./levels { Level, Ticks, best_level, is_cheapest, least_cost, least_cost_grows, ready }
 import ./policy {
   Advice, Policy, cheapest_until_next_step, has_whole_thresholds, is_deeper, more_steps_go_deeper,
-  shortest, steps_reach_best_level,
+  entry_length, steps_reach_best_level,
 }
 import ./spell { Spell, ample_savings, is_too_deep, too_deep_until_entered }
 
@@ -46,10 +46,10 @@ pub type Resource {
 
   claim cannot_overflow(@costs) and @costs.idle_ticks + @spell().length <= @clock
   claim if @state is :idle(spell) {
-    spell.follows(@policy)
+    spell.is_valid(@policy)
       and (not spell.is_forecast
         or @clock - spell.length + spell.expected_length <= Int.max_value())
-      and (spell.length >= @linger or shortest(@policy.steps, spell.taken) <= spell.length + 1)
+      and (spell.length >= @linger or entry_length(@policy.steps, spell.taken) <= spell.length + 1)
   }
 
   // It stays ready while it lingers, whatever is called, until the policy's own first step is due.
@@ -366,13 +366,13 @@ inline fn Resource.set_clock(edit self, now: Ticks) {
 internal inline fn Resource.standing_advice(self) -> Advice {
   claim @is_time_to_ask(result.ask_again_at)
 
-  Advice { level: @level(), ask_again_at: @next_step_at() }
+  Advice { level: @level(), ask_again_at: @time_of_next_step() }
 }
 
 // A step that falls after the largest time can never be due, so it counts as none.
-fn Resource.next_step_at(self) -> Ticks? {
+fn Resource.time_of_next_step(self) -> Ticks? {
   :idle(spell) = @state else return none
-  after = try spell.next_step_at(@policy, @linger)
+  after = try spell.length_at_next_step(@policy, @linger)
   try (@clock - spell.length).checked_add(after)
 }
 
@@ -450,7 +450,8 @@ spec fn Resource.would_keep_bound(self, level: Level, wait: Int, added: Int) -> 
 
 // If nothing were called before this time, asking then would move the resource. `advise` claims so.
 pub spec fn Resource.is_due_at(self, time: Int) -> Bool {
-  @state is :idle(spell) and spell.is_due_at(@policy, @linger, spell.length + (time - @clock))
+  @state is :idle(spell)
+    and spell.is_due_at_length(@policy, @linger, spell.length + (time - @clock))
 }
 
 // A caller who waits until then won't be refused, misses no step, and isn't woken for nothing.

@@ -121,7 +121,7 @@ test "with whole thresholds, a step just ahead of an arrival keeps the bound" {
   expect costs.total() <= 2 * costs.planner
 }
 
-test "if a restart costs less than a tick of holding, a timer that comes first has no bound" {
+test "if a restart costs less than a tick of holding, an early step needs its slip allowance" {
   costs = costs_if_timer_comes_first(levels_of([(100, 0), (0, 99)]), 0)
   expect costs == Costs { spells: 1, restart: 99, planner: 0, early_steps: 1, slip_allowance: 99 }
 }

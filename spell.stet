@@ -13,7 +13,7 @@ import ./levels {
 import ./policy {
   Policy, Step, cheapest_until_next_step, deeper_stays_ahead, has_whole_thresholds,
   holds_for_no_more_than_ready, is_deeper, keeps_pace_until_next_step, later_steps_cost_more,
-  level_reached, more_steps_go_deeper, shortest,
+  level_reached, more_steps_go_deeper, entry_length,
 }
 
 // A sum of costs. It's wide enough to hold the largest price for the longest time.
@@ -50,10 +50,10 @@ pub data Spell {
 }
 
 // Charges for the ticks that bring the spell to this length, which were spent in its current level.
-// Nearly every call runs this and `next_step_at`, so both are inlined, for speed.
+// Nearly every call runs this and `length_at_next_step`, so both are inlined, for speed.
 pub inline fn Spell.extend(edit self, policy: Policy, linger: Ticks, length: Ticks) {
-  proved require @follows(policy) and length >= @length
-  claim @follows(policy) and @length == length and @taken == old @taken
+  proved require @is_valid(policy) and length >= @length
+  claim @is_valid(policy) and @length == length and @taken == old @taken
   claim @expected_length == old @expected_length and @is_forecast == old @is_forecast
   claim @savings == old @savings
   claim @has_just_stepped == (old @has_just_stepped and length == old @length)
@@ -61,16 +61,17 @@ pub inline fn Spell.extend(edit self, policy: Policy, linger: Ticks, length: Tic
   claim @late_ticks == old @late_ticks + (old self).ticks_due(policy, linger, length)
   claim @late_holding
     == old @late_holding + @prices(policy).holding * (old self).ticks_due(policy, linger, length)
-  claim @is_due_at(policy, linger, length) == (old self).is_due_at(policy, linger, length)
+  claim @is_due_at_length(policy, linger, length)
+    == (old self).is_due_at_length(policy, linger, length)
 
-  due_at = @next_step_at(policy, linger)
+  due_at = @length_at_next_step(policy, linger)
   on_time_until = min(due_at else length, length)
 
   proof ticks_due_start_at(self, policy, linger, due_at, length)
   proof holding_keeps_bound(self, policy, linger, on_time_until, length)
   proof restart_stays_covered(self, policy, length)
 
-  rate = i128(@level(policy).holding)
+  rate = i128(@level_prices(policy).holding)
   @holding += rate * (length - @length)
   if on_time_until < length {
     @late_ticks += length - on_time_until
@@ -83,8 +84,8 @@ pub inline fn Spell.extend(edit self, policy: Policy, linger: Ticks, length: Tic
 
 // Takes the steps that are due.
 pub fn Spell.step_down(edit self, policy: Policy, linger: Ticks) {
-  proved require @follows(policy)
-  claim @follows(policy) and @taken >= old @taken
+  proved require @is_valid(policy)
+  claim @is_valid(policy) and @taken >= old @taken
   claim self == Spell {
     ..old self,
     taken: @taken,
@@ -95,11 +96,11 @@ pub fn Spell.step_down(edit self, policy: Policy, linger: Ticks) {
     (index < @taken)
       == (index < old @taken
         or step.after <= @length
-        or @is_early_choice(policy, linger, step, @length))
+        or @forecast_allows(policy, linger, step, @length))
   }
 
-  claim (@taken > old @taken) == (old self).is_due_at(policy, linger, @length)
-  claim not @is_due_at(policy, linger, @length)
+  claim (@taken > old @taken) == (old self).is_due_at_length(policy, linger, @length)
+  claim not @is_due_at_length(policy, linger, @length)
 
   var taken = max(@taken, policy.steps_due(@length))
   if @expected_length > @length { taken = @steps_affordable(policy, linger, taken) }
@@ -112,68 +113,72 @@ pub fn Spell.step_down(edit self, policy: Policy, linger: Ticks) {
 }
 
 // Returns the first length, from this one on, at which a step will be due.
-pub inline fn Spell.next_step_at(self, policy: Policy, linger: Ticks) -> Ticks? {
-  proved require @follows(policy)
-  claim @is_first_due_at(policy, linger, result)
+pub inline fn Spell.length_at_next_step(self, policy: Policy, linger: Ticks) -> Ticks? {
+  proved require @is_valid(policy)
+  claim @is_first_due_length(policy, linger, result)
 
   next = try policy.steps.get(@taken)
-  if @length < next.after < @expected_length { return @first_affordable_at(policy, linger, next) }
+  if @length < next.after < @expected_length {
+    return @first_affordable_length(policy, linger, next)
+  }
+
   max(next.after, @length)
 }
 
-// Counts the steps up to the last that can be taken early, given that this many are due anyway.
+// Counts the steps up to the last that can be brought forward, given that this many are due anyway.
 fn Spell.steps_affordable(self, policy: Policy, linger: Ticks, due: Size) -> Size {
-  proved require @follows(policy) and due <= policy.steps.size
+  proved require @is_valid(policy) and due <= policy.steps.size
   claim due <= result <= policy.steps.size
   claim every index in due..policy.steps.size {
-    (index < result) == @is_early_choice(policy, linger, policy.steps[index], @length)
+    (index < result) == @forecast_allows(policy, linger, policy.steps[index], @length)
   }
 
   count = due
-    + policy.steps[due..].partition_point(step => @can_take_early(policy, linger, step, @length))
+    + policy.steps[due..].partition_point(step => @can_bring_forward(policy, linger, step, @length))
 
   prove if count > due {
-    @is_early_choice(policy, linger, policy.steps[count - 1], @length)
+    @forecast_allows(policy, linger, policy.steps[count - 1], @length)
   }
 
   prove if count < policy.steps.size {
-    not @is_early_choice(policy, linger, policy.steps[count], @length)
+    not @forecast_allows(policy, linger, policy.steps[count], @length)
   }
 
   prove every index in due..policy.steps.size {
-    (index < count) == @is_early_choice(policy, linger, policy.steps[index], @length)
+    (index < count) == @forecast_allows(policy, linger, policy.steps[index], @length)
   } by {
     if index < count - 1 {
-      earlier_steps_are_choices_too(self, policy, linger, index, count - 1)
+      previous_steps_are_allowed_too(self, policy, linger, index, count - 1)
     }
 
     if index > count {
-      earlier_steps_are_choices_too(self, policy, linger, count, index)
+      previous_steps_are_allowed_too(self, policy, linger, count, index)
     }
   }
 
   count
 }
 
-// Returns the first length at which the next step can be taken early, or else its usual time.
-fn Spell.first_affordable_at(self, policy: Policy, linger: Ticks, next: Step) -> Ticks {
-  proved require @follows(policy) and policy.steps.get(@taken) == next and @length < next.after
+// Returns the first length at which the next step can be brought forward, or else its threshold.
+fn Spell.first_affordable_length(self, policy: Policy, linger: Ticks, next: Step) -> Ticks {
+  proved require @is_valid(policy) and policy.steps.get(@taken) == next and @length < next.after
   claim @length <= result <= next.after
   claim every length in @length..next.after {
-    @is_early_choice(policy, linger, next, length) == (length >= result)
+    @forecast_allows(policy, linger, next, length) == (length >= result)
   }
 
   usual_wait = next.after - @length
-  first = @length
-    + usual_wait.partition_point(wait => not @can_take_early(policy, linger, next, @length + wait))
+  first = @length + usual_wait.partition_point(
+    wait => not @can_bring_forward(policy, linger, next, @length + wait)
+  )
 
   prove every length in @length..next.after {
-    @is_early_choice(policy, linger, next, length) == (length >= first)
+    @forecast_allows(policy, linger, next, length) == (length >= first)
   } by {
     if length < first {
-      stays_a_choice(self, policy, linger, length, first - 1)
+      step_stays_allowed(self, policy, linger, length, first - 1)
     } else {
-      stays_a_choice(self, policy, linger, first, length)
+      step_stays_allowed(self, policy, linger, first, length)
     }
   }
 
@@ -182,48 +187,53 @@ fn Spell.first_affordable_at(self, policy: Policy, linger: Ticks, next: Step) ->
 
 // Whether a step leads no deeper than the goal, and the linger time will be over and the step
 // affordable once the spell has reached this length in its current level.
-fn Spell.can_take_early(self, policy: Policy, linger: Ticks, step: Step, length: Ticks) -> Bool {
-  proved require @follows(policy) and step.level < policy.levels.size and length >= @length
-  claim result == @is_early_choice(policy, linger, step, length)
+fn Spell.can_bring_forward(self, policy: Policy, linger: Ticks, step: Step, length: Ticks) -> Bool {
+  proved require @is_valid(policy) and step.level < policy.levels.size and length >= @length
+  claim result == @forecast_allows(policy, linger, step, length)
 
   if step.after >= @expected_length or length < linger { return false }
 
   level = policy.levels[step.level]
   room = @savings + @late_holding
-  paid = @holding + i128(@level(policy).holding) * (length - @length) + level.restart
+  paid = @holding + i128(@level_prices(policy).holding) * (length - @length) + level.restart
 
-  // Work could come later in this tick, which would make the step early, or at the next tick.
+  // Work could come later in this tick, which would count as an early step, or at the next tick.
   paid - 2 * policy.planner_cost(u64(length)) <= room + early_step_allowance(policy, level)
     and paid + level.holding - 2 * policy.planner_cost(u64(length) + 1) <= room
 }
 
 // Returns the cost of restarting now.
 pub fn Spell.restart(self, policy: Policy) -> Total {
-  proved require @follows(policy)
+  proved require @is_valid(policy)
   claim result == policy.levels[level_reached(policy.steps, @taken)].restart
   claim @holding + result
     <= @budget(policy, @length)
-      + if @would_end_early(policy) { early_step_allowance(policy, @prices(policy)) } else { 0 }
+      + if @would_count_early_step(policy) {
+        early_step_allowance(policy, @prices(policy))
+      } else {
+        0
+      }
+
   claim if has_whole_thresholds(policy) and @is_usual(policy) {
     result <= least_cost(policy.levels, @length)
   }
 
   // Unless the level is ahead of the planner's, the planner's bill includes this restart.
-  spec entered = shortest(policy.steps, @taken)
-  proof if entered <= @length { restart_is_in_the_bill(policy, @taken, @length) }
+  spec entry = entry_length(policy.steps, @taken)
+  proof if entry <= @length { restart_is_in_the_bill(policy, @taken, @length) }
 
   // At a whole threshold it ties with the level before it, which is the cheapest for this spell.
-  prove if entered == @length + 1 {
+  prove if entry == @length + 1 {
     is_cheapest(policy.levels, level_reached(policy.steps, @taken - 1), @length)
   }
 
-  @level(policy).restart
+  @level_prices(policy).restart
 }
 
 // Whether an arrival now would count as an early step: the spell has just stepped, to a level
 // that's deeper than the planner's.
-pub fn Spell.would_end_early(self, policy: Policy) -> Bool {
-  proved require @follows(policy)
+pub fn Spell.would_count_early_step(self, policy: Policy) -> Bool {
+  proved require @is_valid(policy)
   claim result
     == (@has_just_stepped
       and is_too_deep(policy.levels, level_reached(policy.steps, @taken), @length))
@@ -238,7 +248,8 @@ pub fn early_step_allowance(policy: Policy, level: Level) -> Price {
   min(policy.levels[ready].holding, level.restart)
 }
 
-pub fn Spell.level(self, policy: Policy) -> Level {
+// Returns the prices of the level that the spell is in.
+pub fn Spell.level_prices(self, policy: Policy) -> Level {
   proved require @taken <= policy.steps.size
 
   policy.levels[policy.level_after(@taken)]
@@ -246,22 +257,23 @@ pub fn Spell.level(self, policy: Policy) -> Level {
 
 // The claims are written in terms of these definitions.
 
-// The holding has cost no more than the planner's bill, apart from the late ticks. If the level is
-// ahead of the planner's, the budget covers its restart, both now and at the next tick.
-pub spec fn Spell.follows(self, policy: Policy) -> Bool {
+// All that must be true of a spell between calls. The holding has cost no more than the planner's
+// bill, apart from the late ticks. If the level is ahead of the planner's, the budget covers its
+// restart, both now and at the next tick.
+pub spec fn Spell.is_valid(self, policy: Policy) -> Bool {
   ready_holding = policy.levels[ready].holding
-  entered = shortest(policy.steps, @taken)
+  entry = entry_length(policy.steps, @taken)
   @taken <= policy.steps.size
     and @late_ticks <= @length
     and @late_holding <= @holding
     and @late_holding <= ready_holding * @late_ticks
     and @holding <= ready_holding * @length
     and @holding <= least_cost(policy.levels, @length) + @late_holding
-    and (entered <= @length
+    and (entry <= @length
       or @holding + @prices(policy).restart
         <= @budget(policy, @length)
           + if @has_just_stepped { early_step_allowance(policy, @prices(policy)) } else { 0 })
-    and (entered <= @length + 1
+    and (entry <= @length + 1
       or @holding + @prices(policy).holding + @prices(policy).restart
         <= @budget(policy, @length + 1))
 }
@@ -269,7 +281,7 @@ pub spec fn Spell.follows(self, policy: Policy) -> Bool {
 // Nothing is expected, and no step was taken before its usual tick.
 pub spec fn Spell.is_usual(self, policy: Policy) -> Bool {
   @expected_length == 0
-    and shortest(policy.steps, @taken) <= @length + if @has_just_stepped { 1 } else { 0 }
+    and entry_length(policy.steps, @taken) <= @length + if @has_just_stepped { 1 } else { 0 }
 }
 
 spec fn Spell.prices(self, policy: Policy) -> Level {
@@ -286,7 +298,8 @@ pub spec fn Spell.budget(self, policy: Policy, length: Int) -> Int {
   @savings + 2 * least_cost(policy.levels, length) + @late_holding
 }
 
-pub spec fn Spell.is_early_choice(
+// The step may be brought forward to this length. That's no slip, unlike an early step.
+pub spec fn Spell.forecast_allows(
   self,
   policy: Policy,
   linger: Ticks,
@@ -304,15 +317,15 @@ pub spec fn Spell.is_early_choice(
 }
 
 // If the spell reached this length in its current level, `step_down` would move it.
-pub spec fn Spell.is_due_at(self, policy: Policy, linger: Ticks, length: Int) -> Bool {
+pub spec fn Spell.is_due_at_length(self, policy: Policy, linger: Ticks, length: Int) -> Bool {
   policy.steps.get(@taken) is some(next)
-    and (next.after <= length or @is_early_choice(policy, linger, next, length))
+    and (next.after <= length or @forecast_allows(policy, linger, next, length))
 }
 
-pub spec fn Spell.is_first_due_at(self, policy: Policy, linger: Ticks, first: Ticks?) -> Bool {
+pub spec fn Spell.is_first_due_length(self, policy: Policy, linger: Ticks, first: Ticks?) -> Bool {
   (first is not some(due) or due >= @length) and every length: Ticks {
     if length >= @length {
-      @is_due_at(policy, linger, length) == (first is some(due) and length >= due)
+      @is_due_at_length(policy, linger, length) == (first is some(due) and length >= due)
     }
   }
 }
@@ -323,7 +336,7 @@ pub spec fn Spell.ticks_due(self, policy: Policy, linger: Ticks, length: Int) ->
 
   if length <= @length { return 0 }
   @ticks_due(policy, linger, length - 1)
-    + if @is_due_at(policy, linger, length - 1) { 1 } else { 0 }
+    + if @is_due_at_length(policy, linger, length - 1) { 1 } else { 0 }
 }
 
 // A spell of this length would have been better spent in a shallower level. One of no length

@@ -7,10 +7,10 @@ test "a spell is charged for each level that it passes through" {
   var spell = Spell {}
   spell.extend(policy, no_linger, 5)
   spell.step_down(policy, no_linger)
-  expect spell.would_end_early(policy)
+  expect spell.would_count_early_step(policy)
   spell.extend(policy, no_linger, 12)
   expect spell == Spell { length: 12, taken: 1, holding: 5 * 10 + 7 * 4, late_ticks: 0 }
-  expect spell.restart(policy) == 30 and not spell.would_end_early(policy)
+  expect spell.restart(policy) == 30 and not spell.would_count_early_step(policy)
 }
 
 test "ticks past a step that's due are late, and are charged at the level that was occupied" {
@@ -25,13 +25,13 @@ test "ticks past a step that's due are late, and are charged at the level that w
 test "a spell that's expected to be long steps as soon as it can afford to" {
   policy = Policy.new(radio())
   var spell = Spell { expected_length: 100 }
-  expect spell.next_step_at(policy, no_linger) == 2
+  expect spell.length_at_next_step(policy, no_linger) == 2
   spell.extend(policy, no_linger, 1)
   spell.step_down(policy, no_linger)
   expect spell.taken == 0
   spell.extend(policy, no_linger, 2)
   spell.step_down(policy, no_linger)
-  expect spell.taken == 1 and spell.next_step_at(policy, no_linger) == 19
+  expect spell.taken == 1 and spell.length_at_next_step(policy, no_linger) == 19
 }
 
 fn steps_at_once(expected_length: Ticks, savings: Savings) -> Int {
@@ -58,10 +58,10 @@ test "a step that's ahead of the planner is early only in its own tick" {
   var spell = Spell { expected_length: 100, savings: 20 }
   spell.step_down(policy, no_linger)
   spell.extend(policy, no_linger, 0)
-  expect spell.would_end_early(policy)
+  expect spell.would_count_early_step(policy)
   spell.extend(policy, no_linger, 1)
   spell.step_down(policy, no_linger)
-  expect not spell.would_end_early(policy)
+  expect not spell.would_count_early_step(policy)
 }
 
 test "ticks are late from when a step is first affordable" {

@@ -97,7 +97,7 @@ proof fn steps_lead_to_deepest_choice(resource: Resource, spell: Spell, before: 
     (index < spell.taken)
       == (index < before
         or step.after <= spell.length
-        or spell.is_early_choice(policy, resource.linger, step, spell.length))
+        or spell.forecast_allows(policy, resource.linger, step, spell.length))
   }
 
   claim resource.is_in_deepest_choice(policy.level_after(before))
@@ -109,24 +109,24 @@ proof fn steps_lead_to_deepest_choice(resource: Resource, spell: Spell, before: 
   prove every index, step in policy.steps {
     if resource.forecast_allows(step.level) { resource.is_as_deep_as(step.level) }
   } by {
-    // What a forecast allows is one of the spell's early choices, so that step was taken.
-    choices_are_what_is_allowed(resource, spell, index)
+    // The spell's own test allows it too, so that step was taken.
+    spell_allows_what_resource_does(resource, spell, index)
     if index + 1 < spell.taken { more_steps_go_deeper(policy, index + 1, spell.taken) }
   }
 
   if spell.taken > max(before, usual) {
-    choices_are_what_is_allowed(resource, spell, spell.taken - 1)
+    spell_allows_what_resource_does(resource, spell, spell.taken - 1)
   }
 }
 
 // The spell's own test agrees with the one over all the spells, though its savings stop at what's
 // ample.
-proof fn choices_are_what_is_allowed(resource: Resource, spell: Spell, index: Size) {
+proof fn spell_allows_what_resource_does(resource: Resource, spell: Spell, index: Size) {
   require resource.state == :idle(spell) and index < resource.policy.steps.size
 
   spec step = resource.policy.steps[index]
 
-  claim spell.is_early_choice(resource.policy, resource.linger, step, spell.length)
+  claim spell.forecast_allows(resource.policy, resource.linger, step, spell.length)
     == resource.forecast_allows(step.level)
 
   too_deep_until_entered(resource.policy, index + 1, spell.expected_length)

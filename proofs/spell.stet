@@ -7,12 +7,12 @@ pub proof fn too_deep_until_entered(policy: Policy, taken: Size, length: Ticks) 
   require taken <= policy.steps.size
 
   spec index = level_reached(policy.steps, taken)
-  spec entered = shortest(policy.steps, taken)
+  spec entry = entry_length(policy.steps, taken)
 
-  claim is_too_deep(policy.levels, index, length) == (length < entered)
+  claim is_too_deep(policy.levels, index, length) == (length < entry)
 
-  cheapest_until_next_step(policy, taken, entered)
-  if length < entered {
+  cheapest_until_next_step(policy, taken, entry)
+  if length < entry {
     more_steps_go_deeper(policy, 0, taken)
 
     // The planner's level is an earlier one.
@@ -30,8 +30,8 @@ pub proof fn too_deep_until_entered(policy: Policy, taken: Size, length: Ticks) 
         is_no_worse(policy.levels[index], other, length)
       }
     } by {
-      if entered > 0 {
-        deeper_stays_ahead(policy.levels[index], other, entered, length)
+      if entry > 0 {
+        deeper_stays_ahead(policy.levels[index], other, entry, length)
       }
     }
   }
@@ -39,12 +39,12 @@ pub proof fn too_deep_until_entered(policy: Policy, taken: Size, length: Ticks) 
 
 // The level was the cheapest for a spell that's no longer than this, whose bill has its restart.
 proof fn restart_is_in_the_bill(policy: Policy, taken: Size, length: Int) {
-  require taken <= policy.steps.size and shortest(policy.steps, taken) <= length
+  require taken <= policy.steps.size and entry_length(policy.steps, taken) <= length
 
   claim policy.levels[level_reached(policy.steps, taken)].restart
     <= least_cost(policy.levels, length)
 
-  cheapest_until_next_step(policy, taken, shortest(policy.steps, taken))
+  cheapest_until_next_step(policy, taken, entry_length(policy.steps, taken))
 }
 
 proof fn ticks_due_start_at(
@@ -54,7 +54,7 @@ proof fn ticks_due_start_at(
   first: Ticks?,
   length: Ticks,
 ) {
-  require spell.is_first_due_at(policy, linger, first) and length >= spell.length
+  require spell.is_first_due_length(policy, linger, first) and length >= spell.length
 
   claim spell.ticks_due(policy, linger, length)
     == if first is some(due) { max(length - due, 0) } else { 0 }
@@ -71,8 +71,9 @@ proof fn holding_keeps_bound(
   on_time_until: Ticks,
   length: Ticks,
 ) {
-  require spell.follows(policy) and spell.length <= on_time_until <= length
-  require on_time_until == spell.length or not spell.is_due_at(policy, linger, on_time_until - 1)
+  require spell.is_valid(policy) and spell.length <= on_time_until <= length
+  require on_time_until == spell.length
+    or not spell.is_due_at_length(policy, linger, on_time_until - 1)
 
   spec rate = spell.prices(policy).holding
   spec ready_rate = policy.levels[ready].holding
@@ -93,31 +94,31 @@ proof fn holding_keeps_bound(
 
 // While the level is ahead of the planner's, the budget grows faster than the holding cost.
 proof fn restart_stays_covered(spell: Spell, policy: Policy, length: Ticks) {
-  require spell.follows(policy) and length >= spell.length
+  require spell.is_valid(policy) and length >= spell.length
 
-  spec entered = shortest(policy.steps, spell.taken)
+  spec entry = entry_length(policy.steps, spell.taken)
   spec restart = spell.prices(policy).restart
 
-  claim if spell.length < length < entered {
+  claim if spell.length < length < entry {
     spell.holding_at(policy, length) + restart <= spell.budget(policy, length)
   }
 
-  claim if length + 1 < entered {
+  claim if length + 1 < entry {
     spell.holding_at(policy, length + 1) + restart <= spell.budget(policy, length + 1)
   }
 
-  if spell.length < length < entered {
+  if spell.length < length < entry {
     keeps_pace_until_next_step(policy, spell.taken, spell.length + 1, length)
   }
 
-  if length + 1 < entered {
+  if length + 1 < entry {
     keeps_pace_until_next_step(policy, spell.taken, spell.length + 1, length + 1)
   }
 }
 
 // A step that's due by the usual rule is paid for by the next tick's bill.
 proof fn step_keeps_bound(before: Spell, after: Spell, policy: Policy, linger: Ticks) {
-  require before.follows(policy) and before.taken <= after.taken <= policy.steps.size
+  require before.is_valid(policy) and before.taken <= after.taken <= policy.steps.size
   require after == Spell {
     ..before,
     taken: after.taken,
@@ -126,12 +127,12 @@ proof fn step_keeps_bound(before: Spell, after: Spell, policy: Policy, linger: T
 
   require after.taken == before.taken
     or policy.steps[after.taken - 1].after <= before.length
-    or before.is_early_choice(policy, linger, policy.steps[after.taken - 1], before.length)
+    or before.forecast_allows(policy, linger, policy.steps[after.taken - 1], before.length)
 
-  claim after.follows(policy)
+  claim after.is_valid(policy)
   claim every step in policy.steps {
-    after.is_early_choice(policy, linger, step, after.length)
-      == before.is_early_choice(policy, linger, step, after.length)
+    after.forecast_allows(policy, linger, step, after.length)
+      == before.forecast_allows(policy, linger, step, after.length)
   }
 
   if after.taken > before.taken {
@@ -143,7 +144,7 @@ proof fn step_keeps_bound(before: Spell, after: Spell, policy: Policy, linger: T
 
 // These two are why the searches can be binary.
 
-proof fn earlier_steps_are_choices_too(
+proof fn previous_steps_are_allowed_too(
   spell: Spell,
   policy: Policy,
   linger: Ticks,
@@ -152,14 +153,14 @@ proof fn earlier_steps_are_choices_too(
 ) {
   require earlier < later < policy.steps.size
 
-  claim if spell.is_early_choice(policy, linger, policy.steps[later], spell.length) {
-    spell.is_early_choice(policy, linger, policy.steps[earlier], spell.length)
+  claim if spell.forecast_allows(policy, linger, policy.steps[later], spell.length) {
+    spell.forecast_allows(policy, linger, policy.steps[earlier], spell.length)
   }
 
   later_steps_cost_more(policy, earlier, later)
 }
 
-proof fn stays_a_choice(
+proof fn step_stays_allowed(
   spell: Spell,
   policy: Policy,
   linger: Ticks,
@@ -170,8 +171,8 @@ proof fn stays_a_choice(
 
   spec next = policy.steps[spell.taken]
 
-  claim if spell.is_early_choice(policy, linger, next, shorter) {
-    spell.is_early_choice(policy, linger, next, longer)
+  claim if spell.forecast_allows(policy, linger, next, shorter) {
+    spell.forecast_allows(policy, linger, next, longer)
   }
 
   keeps_pace_until_next_step(policy, spell.taken, shorter, longer)
