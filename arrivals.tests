@@ -1,9 +1,7 @@
 // Arrivals that are reported with an old time, as a user of the package meets them.
 import tasks
-import ./doze { Advice, Policy, Resource, TimeWentBackward }
-import ./helpers { radio }
-
-fn new_radio() -> Resource { Resource.new(Policy.new(radio())) }
+import ./doze { Advice, Resource, TimeWentBackward }
+import ./helpers { new_radio }
 
 test "an arrival with an old time counts as coming at the latest time" {
   var radio = new_radio()

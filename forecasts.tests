@@ -1,8 +1,9 @@
 // Forecasts, as a user of the package meets them.
-import ./doze { Advice, Level, Policy, Resource, TimeWentBackward }
-import ./helpers { Outcome, has_no_slips, idle, levels_of, radio, switch }
-
-fn resource_of(levels: [Level]) -> Resource { Resource.new(Policy.new(levels)) }
+import ./doze { Advice, TimeWentBackward }
+import ./helpers {
+  Outcome, has_no_slips, idle, idle_through, levels_of, new_radio, radio, resource_of, switch,
+  trained_radio,
+}
 
 test "right forecasts come to cost what the planner pays" {
   var radio = resource_of(radio())
@@ -119,34 +120,21 @@ test "a bound that wouldn't fit in an i128 doesn't overflow" {
   expect idle(edit furnace, most - 10, most, most).moves == [(most - 10, 2)]
 }
 
-// Makes a learning radio, and takes it through these spells with no forecasts from its caller.
-fn radio_after(lengths: [Int]) -> Resource {
-  var radio = Resource.learning(Policy.new(radio()))
-  for length in lengths {
-    _ = idle(edit radio, radio.clock, radio.clock + length, none)
-  }
-
-  radio
-}
-
 test "a learning resource expects the shortest of the last three spells" {
-  var radio = radio_after([]), paid = List<i128>()
-  for length in [100, 100, 100, 100, 100, 10, 100, 100, 100, 100] {
-    paid.push(idle(edit radio, radio.clock, radio.clock + length, none).paid)
-  }
-
+  var radio = new_radio(learns: true)
+  paid = idle_through(edit radio, [100, 100, 100, 100, 100, 10, 100, 100, 100, 100])
   expect paid == [260, 260, 260, 218, 150, 130, 230, 230, 230, 130]
   expect radio.costs.total() == 2098 and radio.costs.planner == 1240 and has_no_slips(radio.costs)
 }
 
 test "a forecast that asks for nothing takes the place of learning, for one spell" {
-  var radio = radio_after([100, 100, 100])
+  var radio = trained_radio([100, 100, 100])
   expect idle(edit radio, 300, 400, 300).paid == 260
   expect idle(edit radio, 400, 500, none).paid == 218
 }
 
 test "a forecast during use takes the place of learning, unless more work arrives" {
-  var radio = radio_after([100, 100, 100])
+  var radio = trained_radio([100, 100, 100])
   _ = radio.forecast(300, each(0, 300, 305))
   more_work = each(false, true)
   if more_work { _ = radio.arrive(301) }
@@ -154,18 +142,18 @@ test "a forecast during use takes the place of learning, unless more work arrive
 }
 
 test "a spell of no length is learned from" {
-  var radio = radio_after([100, 100, 100, 0, 100, 100])
+  var radio = trained_radio([100, 100, 100, 0, 100, 100])
   expect idle(edit radio, 500, 600, none) == Outcome { moves: [(505, 1), (525, 2)], paid: 260 }
 }
 
 test "a learned length counts in full, even if it would end after the last tick" {
-  var radio = radio_after([100, 100, 100])
+  var radio = trained_radio([100, 100, 100])
   start = Int.max_value() - 20
   expect idle(edit radio, start, start + 20, none).moves == [(start + 2, 1), (start + 19, 2)]
 }
 
 test "once it has saved enough, a wrong guess costs the whole restart" {
-  var radio = radio_after([100, 100, 100, 100, 100, 100])
+  var radio = trained_radio([100, 100, 100, 100, 100, 100])
   expect idle(edit radio, 600, 601, none) == Outcome { moves: [(600, 2)], paid: 130 }
   expect radio.costs.total() <= 2 * radio.costs.planner and has_no_slips(radio.costs)
 }

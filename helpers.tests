@@ -1,6 +1,7 @@
 // What the tests of several modules share.
 import ./costs { Costs }
 import ./levels { Level }
+import ./policy { Policy }
 import ./resource { Resource }
 
 // Makes levels from pairs of a holding cost and a restart cost.
@@ -10,6 +11,9 @@ pub fn levels_of(pairs: [(Int, Int)]) -> List<Level> {
 
 // Its thresholds are exactly 5 and 25.
 pub fn radio() -> List<Level> { levels_of([(10, 0), (4, 30), (0, 130)]) }
+
+// Its threshold is exactly 100.
+pub fn switch() -> List<Level> { levels_of([(1, 0), (0, 100)]) }
 
 // Generated numbers are kept small, so that ties and thresholds are met often.
 pub type Small = Int where 0 <= it <= 12
@@ -44,8 +48,21 @@ pub fn plain_planner_cost(levels: [Level], length: Int) -> Int {
   remaining[0]
 }
 
-// Its threshold is exactly 100.
-pub fn switch() -> List<Level> { levels_of([(1, 0), (0, 100)]) }
+pub fn resource_of(levels: [Level], linger: Int = 0, learns: Bool = false) -> Resource {
+  policy = Policy.new(levels)
+  if learns { Resource.learning(policy, linger) } else { Resource.new(policy, linger) }
+}
+
+pub fn new_radio(linger: Int = 0, learns: Bool = false) -> Resource {
+  resource_of(radio(), linger, learns)
+}
+
+// Makes a learning radio, and takes it through spells of these lengths from time 0.
+pub fn trained_radio(lengths: [Int], linger: Int = 0) -> Resource {
+  var radio = new_radio(linger, learns: true)
+  _ = idle_through(edit radio, lengths)
+  radio
+}
 
 // Each move is a time and the level that was entered.
 pub data Outcome { moves: List<(Int, Int)>, paid: i128 }
@@ -62,6 +79,17 @@ pub fn idle(edit resource: Resource, start: Int, end: Int, expected_at: Int?) ->
 
   _ = resource.arrive(end)
   Outcome { moves, paid: resource.costs.total() - before }
+}
+
+// Acts on time through spells of these lengths, one straight after another, and gives no forecasts.
+// Returns what each cost.
+pub fn idle_through(edit resource: Resource, lengths: [Int]) -> List<i128> {
+  var paid = List<i128>()
+  for length in lengths {
+    paid.push(idle(edit resource, resource.clock, resource.clock + length, none).paid)
+  }
+
+  paid
 }
 
 pub fn has_no_slips(costs: Costs) -> Bool {

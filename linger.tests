@@ -1,12 +1,13 @@
 // Lingering, as a user of the package meets it.
-import ./doze { Advice, Policy, Resource, Ticks }
-import ./helpers { Outcome, has_no_slips, idle, levels_of, radio, switch }
-
-fn lingering_radio(linger: Ticks) -> Resource { Resource.new(Policy.new(radio()), linger) }
+import ./doze { Advice, Resource, Ticks }
+import ./helpers {
+  Outcome, has_no_slips, idle, idle_through, levels_of, new_radio, resource_of, switch,
+  trained_radio,
+}
 
 // Takes a radio through spells of 100 ticks from time 0, whose ends are forecast.
 fn radio_with_savings(linger: Ticks, spells: Int) -> Resource {
-  var radio = lingering_radio(linger)
+  var radio = new_radio(linger)
   for _ in 0..spells {
     _ = idle(edit radio, radio.clock, radio.clock + 100, radio.clock + 100)
   }
@@ -15,7 +16,7 @@ fn radio_with_savings(linger: Ticks, spells: Int) -> Resource {
 }
 
 test "right forecasts wait out the linger time, and may then go straight to a deep level" {
-  var radio = lingering_radio(3)
+  var radio = new_radio(linger: 3)
   expect idle(edit radio, 0, 100, 100) == Outcome { moves: [(3, 1), (20, 2)], paid: 228 }
   expect idle(edit radio, 100, 200, 200) == Outcome { moves: [(103, 1), (112, 2)], paid: 196 }
   expect idle(edit radio, 200, 300, 300) == Outcome { moves: [(203, 2)], paid: 160 }
@@ -29,7 +30,7 @@ test "a straggler finds the resource ready, unless it has no linger time" {
 }
 
 test "the step comes no sooner than it's affordable" {
-  var switch = Resource.new(Policy.new(switch()), linger: 70)
+  var switch = resource_of(switch(), linger: 70)
   for index, wait in [99, 98, 96, 92, 84, 70, 70, 70] {
     start = 1000 * index
     expect idle(edit switch, start, start + 1000, start + 1000).moves == [(start + wait, 1)]
@@ -39,7 +40,7 @@ test "the step comes no sooner than it's affordable" {
 }
 
 test "calls while it lingers neither move it nor start the time again" {
-  var radio = lingering_radio(4)
+  var radio = new_radio(linger: 4)
   _ = radio.forecast(0, 110)
   lingering = Advice { level: 0, ask_again_at: 14 }
   expect radio.release(10) == lingering
@@ -52,7 +53,7 @@ test "calls while it lingers neither move it nor start the time again" {
 }
 
 test "a caller is late only from the end of the linger time" {
-  var radio = lingering_radio(3)
+  var radio = new_radio(linger: 3)
   _ = radio.release(0)
   expect radio.forecast(0, 100) == Advice { level: 0, ask_again_at: 3 }
   expect radio.advise(4) == Advice { level: 1, ask_again_at: 19 }
@@ -62,26 +63,20 @@ test "a caller is late only from the end of the linger time" {
 }
 
 test "a learning resource lingers, and learns from whole spells, but not a straggler's" {
-  var radio = Resource.learning(Policy.new(radio()), linger: 3), paid = List<i128>()
-  for length in [100, 100, 100, 100, 100, 100, 2, 100] {
-    paid.push(idle(edit radio, radio.clock, radio.clock + length, none).paid)
-  }
-
+  var radio = new_radio(linger: 3, learns: true)
+  paid = idle_through(edit radio, [100, 100, 100, 100, 100, 100, 2, 100])
   expect paid == [260, 260, 260, 228, 196, 160, 20, 160]
   expect radio.costs.total() == 1544 and radio.costs.planner == 930 and has_no_slips(radio.costs)
 }
 
 test "a spell that's as long as the linger time is learned from" {
-  var radio = Resource.learning(Policy.new(radio()), linger: 3), paid = List<i128>()
-  for length in [100, 100, 100, 100, 100, 100, 3, 100] {
-    paid.push(idle(edit radio, radio.clock, radio.clock + length, none).paid)
-  }
-
+  var radio = new_radio(linger: 3, learns: true)
+  paid = idle_through(edit radio, [100, 100, 100, 100, 100, 100, 3, 100])
   expect paid == [260, 260, 260, 228, 196, 160, 30, 260]
 }
 
 test "the caller isn't woken at the end of the linger time if nothing is due" {
-  var radio = lingering_radio(3)
+  var radio = new_radio(linger: 3)
   expect radio.release(0) == Advice { level: 0, ask_again_at: 5 }
   expect radio.forecast(0, 100) == Advice { level: 0, ask_again_at: 3 }
   expect radio.forecast(1, 1) == Advice { level: 0, ask_again_at: 5 }
@@ -89,13 +84,13 @@ test "the caller isn't woken at the end of the linger time if nothing is due" {
 
 // Staying ready for even 6 ticks would cost 266, which is more than double.
 test "a linger time never delays a usual step, so the bound survives" {
-  var radio = lingering_radio(each(5, 6, 25, 1000, Int.max_value()))
+  var radio = new_radio(linger: each(5, 6, 25, 1000, Int.max_value()))
   expect idle(edit radio, 0, 100, none) == Outcome { moves: [(5, 1), (25, 2)], paid: 260 }
   expect radio.costs.planner == 130 and has_no_slips(radio.costs)
 }
 
 test "a usual step that's due at once isn't delayed either" {
-  var lamp = Resource.new(Policy.new(levels_of([(100, 0), (0, 1)])), linger: 3)
+  var lamp = resource_of(levels_of([(100, 0), (0, 1)]), linger: 3)
   expect idle(edit lamp, 7, 9, none) == Outcome { moves: [(7, 1)], paid: 1 }
 }
 
@@ -106,15 +101,13 @@ test "after a usual step, a forecast's steps still wait for the linger time" {
 
 test "a linger time that ends after the last tick is never over" {
   end = Int.max_value()
-  var radio = Resource.learning(Policy.new(radio()), linger: 3)
-  for start in [0, 100, 200] { _ = idle(edit radio, start, start + 100, none) }
+  var radio = trained_radio([100, 100, 100], linger: 3)
   expect radio.release(end - 2) == Advice { level: 0, ask_again_at: none }
   expect radio.advise(end) == Advice { level: 0, ask_again_at: none }
 }
 
 test "learning counts the linger time as part of a spell" {
-  var radio = Resource.learning(Policy.new(radio()), linger: 3)
-  for start in [0, 7, 14] { _ = idle(edit radio, start, start + 7, none) }
+  var radio = trained_radio([7, 7, 7], linger: 3)
   expect radio.costs.total() == 264 and radio.costs.planner == 174
   expect radio.release(21) == Advice { level: 0, ask_again_at: 24 }
   expect radio.advise(24) == Advice { level: 1, ask_again_at: 46 }

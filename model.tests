@@ -1,7 +1,7 @@
 // A slow model of a resource with forecasts. It goes tick by tick, and knows nothing of thresholds.
 import random
-import ./doze { Advice, Costs, Level, Policy, Resource }
-import ./helpers { Modest, Small, SmallLevels, levels_of, plain_level, radio }
+import ./doze { Advice, Costs, Level }
+import ./helpers { Modest, Small, SmallLevels, levels_of, plain_level, radio, resource_of }
 
 // `running` has the costs so far, and `settled` has those of the spells that have ended. `used` is
 // the levels that the usual rule ever chooses.
@@ -138,13 +138,7 @@ type Call = release | advise | arrive | old_arrival(Wait) | forecast(Modest) | w
 type Wait = Int where 1 <= it <= 30
 
 fn compare(levels: [Level], learns: Bool, linger: Int, calls: [Call]) {
-  policy = Policy.new(levels)
-  var resource = if learns {
-    Resource.learning(policy, linger)
-  } else {
-    Resource.new(policy, linger)
-  }
-
+  var resource = resource_of(levels, linger, learns)
   var model = Model.new(levels, learns, linger), at_latest_call = copy model
   for call in calls {
     now = model.now

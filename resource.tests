@@ -1,7 +1,8 @@
-import ./helpers { SmallLevels, has_no_slips, levels_of, plain_level, plain_planner_cost, radio }
+import ./helpers {
+  SmallLevels, has_no_slips, levels_of, new_radio, plain_level, plain_planner_cost, radio,
+  resource_of,
+}
 import ./levels { Level }
-
-fn new_radio() -> Resource { Resource.new(Policy.new(radio())) }
 
 test "each idle spell steps down from its own start" {
   var radio = new_radio()
@@ -35,7 +36,7 @@ test "releasing twice neither wakes the resource nor starts the spell again" {
 }
 
 test "a step that's due at once waits to be asked for" {
-  var lamp = Resource.new(Policy.new(levels_of([(100, 0), (0, 1)])))
+  var lamp = resource_of(levels_of([(100, 0), (0, 1)]))
   expect lamp.release(7) == Advice { level: 0, ask_again_at: 7 }
   expect lamp.advise(7) == Advice { level: 1, ask_again_at: none }
 }
@@ -98,7 +99,7 @@ test "an arrival at a threshold is in time to prevent the step" {
 }
 
 test "a step just ahead of an arrival in the same tick is charged, and counted as early" {
-  var lamp = Resource.new(Policy.new(levels_of([(100, 0), (0, 150)])))
+  var lamp = resource_of(levels_of([(100, 0), (0, 150)]))
   _ = lamp.release(0)
   _ = lamp.advise(1)
   expect lamp.arrive(1) == 1
@@ -107,7 +108,7 @@ test "a step just ahead of an arrival in the same tick is charged, and counted a
 
 // On a real clock, a timer fires as its tick begins, and work may arrive later in that tick.
 fn costs_if_timer_comes_first(levels: [Level], length: Int) -> Costs {
-  var resource = Resource.new(Policy.new(levels))
+  var resource = resource_of(levels)
   var advice = resource.release(0)
   while advice.ask_again_at is some(next) and next <= length { advice = resource.advise(next) }
   _ = resource.arrive(length)
@@ -128,7 +129,7 @@ test "if a restart costs less than a tick of holding, an early step needs its sl
 
 test "the largest prices for the longest time are added up exactly" {
   most = Int.max_value()
-  var furnace = Resource.new(Policy.new(levels_of([(most, 0), (most - 1, most - 1)])))
+  var furnace = resource_of(levels_of([(most, 0), (most - 1, most - 1)]))
   _ = furnace.release(0)
   _ = furnace.advise(most - 1)
   _ = furnace.arrive(most)
@@ -157,7 +158,7 @@ fn plain_advice(levels: [Level], level: Int, idle_for: Int?, now: Int) -> Advice
 // The model keeps a meter running tick by tick, and knows nothing of thresholds.
 test "any calls, on time or not, agree with a meter" (small: SmallLevels, calls: List<Call>) {
   levels = small.list()
-  var resource = Resource.new(Policy.new(levels))
+  var resource = resource_of(levels)
   var now = 0, level = 0, idle_for: Int? = none, running = Costs {}, settled = Costs {}
   for call in calls {
     match call {

@@ -1,8 +1,6 @@
 // What late ticks and early steps add to the bound, as a user of the package meets it.
-import ./doze { Advice, Level, Policy, Resource }
-import ./helpers { idle, levels_of, radio }
-
-fn resource_of(levels: [Level]) -> Resource { Resource.new(Policy.new(levels)) }
+import ./doze { Advice, Resource }
+import ./helpers { idle, levels_of, radio, resource_of }
 
 // Takes a resource through a spell from time 0, and asks at just these times.
 fn ask_at(edit resource: Resource, times: [Int], arrival: Int) {

@@ -1,11 +1,10 @@
 // What a straggler's spell leaves of forecasts and learning, as a user of the package meets it.
-import ./doze { Advice, Policy, Resource, Ticks }
-import ./helpers { has_no_slips, idle, radio }
+import ./doze { Advice, Resource, Ticks }
+import ./helpers { has_no_slips, idle, new_radio, trained_radio }
 
 test "a straggler after each packet undoes neither forecasts nor learning" {
   learns = each(false, true)
-  policy = Policy.new(radio())
-  var radio = if learns { Resource.learning(policy, 3) } else { Resource.new(policy, 3) }
+  var radio = new_radio(linger: 3, learns: learns)
   for packet in 0..10_000 by 100 {
     _ = idle(edit radio, packet, packet + 2, if learns { none } else { packet + 100 })
     _ = idle(edit radio, packet + 2, packet + 100, none)
@@ -17,7 +16,7 @@ test "a straggler after each packet undoes neither forecasts nor learning" {
 
 // Makes a radio that was released at 0, with work expected at 100.
 fn expectant_radio(linger: Ticks) -> Resource {
-  var radio = Resource.new(Policy.new(radio()), linger)
+  var radio = new_radio(linger)
   _ = radio.release(0)
   _ = radio.forecast(0, 100)
   radio
@@ -59,15 +58,8 @@ test "an old time doesn't make an arrival a straggler" {
   expect radio.release(3).ask_again_at == 8
 }
 
-// Makes a radio that lingers for 3, and has learned by time 300 that spells last 100 ticks.
-fn trained_radio() -> Resource {
-  var radio = Resource.learning(Policy.new(radio()), linger: 3)
-  for start in [0, 100, 200] { _ = idle(edit radio, start, start + 100, none) }
-  radio
-}
-
 test "a forecast that was kept takes the place of learning, even if its time comes during use" {
-  var radio = trained_radio()
+  var radio = trained_radio([100, 100, 100], linger: 3)
   expected_at = each(302, 303)
   _ = radio.forecast(300, expected_at)
   _ = idle(edit radio, 300, 302, none)
@@ -75,14 +67,13 @@ test "a forecast that was kept takes the place of learning, even if its time com
 }
 
 test "a learned time isn't carried past a straggler, so the next spell gets the whole length" {
-  var radio = trained_radio()
+  var radio = trained_radio([100, 100, 100], linger: 3)
   _ = idle(edit radio, 300, 302, none)
   expect idle(edit radio, 399, 499, none).moves == [(402, 1), (414, 2)]
 }
 
 test "a straggler's spell isn't one of the first three" {
-  var radio = Resource.learning(Policy.new(radio()), linger: 3)
-  for end in [100, 102, 202] { _ = idle(edit radio, radio.clock, end, none) }
+  var radio = trained_radio([100, 2, 100], linger: 3)
   expect radio.release(202) == Advice { level: 0, ask_again_at: 207 }
   _ = idle(edit radio, 202, 302, none)
   expect radio.costs.total() == 800 and radio.costs.planner == 410
