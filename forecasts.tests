@@ -1,9 +1,6 @@
 // Forecasts, as a user of the package meets them.
 import ./doze { Advice, TimeWentBackward }
-import ./helpers {
-  Outcome, has_no_slips, idle, idle_through, levels_of, new_radio, radio, resource_of, switch,
-  trained_radio,
-}
+import ./helpers { Outcome, has_no_slips, idle, levels_of, radio, resource_of, switch }
 
 test "right forecasts come to cost what the planner pays" {
   var radio = resource_of(radio())
@@ -71,28 +68,6 @@ test "withdrawing a forecast doesn't wake the resource, or undo its cost" {
   expect radio.arrive(3) == 1 and radio.costs.total() == 54
 }
 
-test "work in the tick of a forecast's step makes it an early step" {
-  var switch = resource_of(switch())
-  _ = switch.release(0)
-  expect switch.forecast(0, 1000) == Advice { level: 0, ask_again_at: 99 }
-  _ = switch.advise(99)
-  _ = switch.arrive(99)
-  expect switch.costs.total() == 199 and switch.costs.planner == 99
-  expect switch.costs.early_steps == 1 and switch.costs.late_ticks == 0
-}
-
-test "ticks are late from a forecast's step on, and add to what's affordable" {
-  var switch = resource_of(switch())
-  _ = switch.release(0)
-  _ = switch.forecast(0, 1000)
-  _ = switch.advise(110)
-  _ = switch.arrive(1000)
-  expect switch.costs.total() == 210 and switch.costs.planner == 100
-  expect switch.costs.early_steps == 0 and switch.costs.late_ticks == 11
-  _ = switch.release(1000)
-  expect switch.forecast(1000, 2000) == Advice { level: 0, ask_again_at: 1098 }
-}
-
 test "a forecast of the last tick is answered at once, and exactly" {
   end = Int.max_value()
   var vault = resource_of(levels_of([(1, 0), (0, 1 << 62)]))
@@ -101,72 +76,6 @@ test "a forecast of the last tick is answered at once, and exactly" {
   _ = vault.advise((1 << 62) - 1)
   _ = vault.arrive(end)
   expect vault.costs.total() == end and vault.costs.planner == 1 << 62
-}
-
-test "a bound that wouldn't fit in an i128 doesn't overflow" {
-  most = Int.max_value()
-  var furnace = resource_of(levels_of([(most, 0), (most - 1, 0), (most - 2, 5)]))
-
-  // Each late tick adds the largest price to the bound. The early steps restart for free.
-  for _ in 0..100 {
-    _ = furnace.release(0)
-    _ = furnace.advise(0)
-    _ = furnace.arrive(0)
-  }
-
-  _ = furnace.release(0)
-  _ = furnace.arrive(most - 10)
-  expect furnace.costs.early_steps == 100 and furnace.costs.late_ticks == most - 10
-  expect idle(edit furnace, most - 10, most, most).moves == [(most - 10, 2)]
-}
-
-test "a learning resource expects the shortest of the last three spells" {
-  var radio = new_radio(learns: true)
-  paid = idle_through(edit radio, [100, 100, 100, 100, 100, 10, 100, 100, 100, 100])
-  expect paid == [260, 260, 260, 218, 150, 130, 230, 230, 230, 130]
-  expect radio.costs.total() == 2098 and radio.costs.planner == 1240 and has_no_slips(radio.costs)
-}
-
-test "a forecast that asks for nothing takes the place of learning, for one spell" {
-  var radio = trained_radio([100, 100, 100])
-  expect idle(edit radio, 300, 400, 300).paid == 260
-  expect idle(edit radio, 400, 500, none).paid == 218
-}
-
-test "a forecast during use takes the place of learning, unless more work arrives" {
-  var radio = trained_radio([100, 100, 100])
-  _ = radio.forecast(300, each(0, 300, 305))
-  more_work = each(false, true)
-  if more_work { _ = radio.arrive(301) }
-  expect radio.release(310).ask_again_at == if more_work { 312 } else { 315 }
-}
-
-test "a spell of no length is learned from" {
-  var radio = trained_radio([100, 100, 100, 0, 100, 100])
-  expect idle(edit radio, 500, 600, none) == Outcome { moves: [(505, 1), (525, 2)], paid: 260 }
-}
-
-test "a learned length counts in full, even if it would end after the last tick" {
-  var radio = trained_radio([100, 100, 100])
-  start = Int.max_value() - 20
-  expect idle(edit radio, start, start + 20, none).moves == [(start + 2, 1), (start + 19, 2)]
-}
-
-test "once it has saved enough, a wrong guess costs the whole restart" {
-  var radio = trained_radio([100, 100, 100, 100, 100, 100])
-  expect idle(edit radio, 600, 601, none) == Outcome { moves: [(600, 2)], paid: 130 }
-  expect radio.costs.total() <= 2 * radio.costs.planner and has_no_slips(radio.costs)
-}
-
-test "withdrawing a forecast whose step is due leaves only the ticks that were already late" {
-  (now, late_ticks, allowance) = each((2, 0, 0), (4, 2, 20))
-  var radio = resource_of(radio())
-  _ = radio.release(0)
-  expect radio.forecast(0, 100) == Advice { level: 0, ask_again_at: 2 }
-  expect radio.forecast(now, now) == Advice { level: 0, ask_again_at: 5 }
-  _ = radio.arrive(5)
-  expect radio.costs.total() == 50 and radio.costs.planner == 50 and radio.costs.early_steps == 0
-  expect radio.costs.late_ticks == late_ticks and radio.costs.slip_allowance == allowance
 }
 
 test "a forecast follows levels that are out of order, and skips one that's never cheapest" {

@@ -64,6 +64,24 @@ pub fn trained_radio(lengths: [Int], linger: Int = 0) -> Resource {
   radio
 }
 
+// Makes a radio, and takes it through spells of 100 ticks from time 0, whose ends are forecast.
+pub fn radio_with_savings(linger: Int, spells: Int) -> Resource {
+  var radio = new_radio(linger)
+  for _ in 0..spells {
+    _ = idle(edit radio, radio.clock, radio.clock + 100, radio.clock + 100)
+  }
+
+  radio
+}
+
+// Makes a radio that was released at 0, with work expected at 100.
+pub fn expectant_radio(linger: Int) -> Resource {
+  var radio = new_radio(linger)
+  _ = radio.release(0)
+  _ = radio.forecast(0, 100)
+  radio
+}
+
 // Each move is a time and the level that was entered.
 pub data Outcome { moves: List<(Int, Int)>, paid: i128 }
 

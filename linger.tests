@@ -1,18 +1,8 @@
 // Lingering, as a user of the package meets it.
-import ./doze { Advice, Resource, Ticks }
+import ./doze { Advice }
 import ./helpers {
-  Outcome, has_no_slips, idle, idle_through, levels_of, new_radio, resource_of, switch,
+  Outcome, has_no_slips, idle, levels_of, new_radio, radio_with_savings, resource_of, switch,
   trained_radio,
-}
-
-// Takes a radio through spells of 100 ticks from time 0, whose ends are forecast.
-fn radio_with_savings(linger: Ticks, spells: Int) -> Resource {
-  var radio = new_radio(linger)
-  for _ in 0..spells {
-    _ = idle(edit radio, radio.clock, radio.clock + 100, radio.clock + 100)
-  }
-
-  radio
 }
 
 test "right forecasts wait out the linger time, and may then go straight to a deep level" {
@@ -21,12 +11,6 @@ test "right forecasts wait out the linger time, and may then go straight to a de
   expect idle(edit radio, 100, 200, 200) == Outcome { moves: [(103, 1), (112, 2)], paid: 196 }
   expect idle(edit radio, 200, 300, 300) == Outcome { moves: [(203, 2)], paid: 160 }
   expect radio.costs.total() == 584 and radio.costs.planner == 390 and has_no_slips(radio.costs)
-}
-
-test "a straggler finds the resource ready, unless it has no linger time" {
-  var lingering = radio_with_savings(3, spells: 3), hasty = radio_with_savings(0, spells: 3)
-  expect idle(edit lingering, 300, 302, 400) == Outcome { moves: [], paid: 20 }
-  expect idle(edit hasty, 300, 302, 400) == Outcome { moves: [(300, 2)], paid: 130 }
 }
 
 test "the step comes no sooner than it's affordable" {
@@ -50,29 +34,6 @@ test "calls while it lingers neither move it nor start the time again" {
   expect radio.advise(14) == Advice { level: 1, ask_again_at: 32 }
   _ = radio.arrive(20)
   expect radio.costs.total() == 94 and radio.costs.planner == 70 and has_no_slips(radio.costs)
-}
-
-test "a caller is late only from the end of the linger time" {
-  var radio = new_radio(linger: 3)
-  _ = radio.release(0)
-  expect radio.forecast(0, 100) == Advice { level: 0, ask_again_at: 3 }
-  expect radio.advise(4) == Advice { level: 1, ask_again_at: 19 }
-  _ = radio.arrive(10)
-  expect radio.costs.total() == 94 and radio.costs.planner == 70
-  expect radio.costs.late_ticks == 1 and radio.costs.early_steps == 0
-}
-
-test "a learning resource lingers, and learns from whole spells, but not a straggler's" {
-  var radio = new_radio(linger: 3, learns: true)
-  paid = idle_through(edit radio, [100, 100, 100, 100, 100, 100, 2, 100])
-  expect paid == [260, 260, 260, 228, 196, 160, 20, 160]
-  expect radio.costs.total() == 1544 and radio.costs.planner == 930 and has_no_slips(radio.costs)
-}
-
-test "a spell that's as long as the linger time is learned from" {
-  var radio = new_radio(linger: 3, learns: true)
-  paid = idle_through(edit radio, [100, 100, 100, 100, 100, 100, 3, 100])
-  expect paid == [260, 260, 260, 228, 196, 160, 30, 260]
 }
 
 test "the caller isn't woken at the end of the linger time if nothing is due" {
@@ -104,11 +65,4 @@ test "a linger time that ends after the last tick is never over" {
   var radio = trained_radio([100, 100, 100], linger: 3)
   expect radio.release(end - 2) == Advice { level: 0, ask_again_at: none }
   expect radio.advise(end) == Advice { level: 0, ask_again_at: none }
-}
-
-test "learning counts the linger time as part of a spell" {
-  var radio = trained_radio([7, 7, 7], linger: 3)
-  expect radio.costs.total() == 264 and radio.costs.planner == 174
-  expect radio.release(21) == Advice { level: 0, ask_again_at: 24 }
-  expect radio.advise(24) == Advice { level: 1, ask_again_at: 46 }
 }

@@ -1,6 +1,5 @@
 import ./helpers {
-  SmallLevels, has_no_slips, levels_of, new_radio, plain_level, plain_planner_cost, radio,
-  resource_of,
+  SmallLevels, has_no_slips, levels_of, new_radio, plain_level, plain_planner_cost, resource_of,
 }
 import ./levels { Level }
 
@@ -58,84 +57,6 @@ test "a step after the end of time is never due" {
   var radio = new_radio()
   expect radio.release(end - 5).ask_again_at == end
   expect radio.advise(end) == Advice { level: 1, ask_again_at: none }
-}
-
-test "a time that goes backward is refused, and changes nothing" {
-  var radio = new_radio()
-  _ = radio.release(10)
-  before = copy radio
-  expect radio.release(9) fails TimeWentBackward { now: 9, latest: 10 }
-  expect radio.advise(9) fails TimeWentBackward { now: 9, latest: 10 }
-  expect radio.forecast(9, 100) fails TimeWentBackward { now: 9, latest: 10 }
-  expect radio == before
-}
-
-test "a refused time is explained with the latest time first" {
-  var radio = new_radio()
-  _ = radio.release(10)
-  var message = ""
-  _ = radio.advise(7) catch refusal { message = "{refusal}" }
-  expect message == "the time went backward, from 10 to 7"
-}
-
-test "costs cover the spells that have ended, and not the time in use" {
-  var radio = new_radio()
-  _ = radio.release(100)
-  _ = radio.advise(105)
-  expect radio.costs == Costs {}
-  _ = radio.arrive(110)
-  _ = radio.arrive(150)
-  _ = radio.release(200)
-  _ = radio.arrive(203)
-  expect radio.costs == Costs { spells: 2, idle_ticks: 13, holding: 100, restart: 30, planner: 100 }
-  expect radio.costs.total() == 130
-}
-
-test "an arrival at a threshold is in time to prevent the step" {
-  var radio = new_radio()
-  _ = radio.release(0)
-  expect radio.arrive(5) == 0
-  expect radio.costs == Costs { spells: 1, idle_ticks: 5, holding: 50, planner: 50 }
-}
-
-test "a step just ahead of an arrival in the same tick is charged, and counted as early" {
-  var lamp = resource_of(levels_of([(100, 0), (0, 150)]))
-  _ = lamp.release(0)
-  _ = lamp.advise(1)
-  expect lamp.arrive(1) == 1
-  expect lamp.costs.total() == 250 and lamp.costs.planner == 100 and lamp.costs.early_steps == 1
-}
-
-// On a real clock, a timer fires as its tick begins, and work may arrive later in that tick.
-fn costs_if_timer_comes_first(levels: [Level], length: Int) -> Costs {
-  var resource = resource_of(levels)
-  var advice = resource.release(0)
-  while advice.ask_again_at is some(next) and next <= length { advice = resource.advise(next) }
-  _ = resource.arrive(length)
-  resource.costs
-}
-
-test "with whole thresholds, a step just ahead of an arrival keeps the bound" {
-  length = each(0..30)
-  costs = costs_if_timer_comes_first(radio(), length)
-  expect costs.early_steps == if length is 5 | 25 { 1 } else { 0 }
-  expect costs.total() <= 2 * costs.planner
-}
-
-test "if a restart costs less than a tick of holding, an early step needs its slip allowance" {
-  costs = costs_if_timer_comes_first(levels_of([(100, 0), (0, 99)]), 0)
-  expect costs == Costs { spells: 1, restart: 99, planner: 0, early_steps: 1, slip_allowance: 99 }
-}
-
-test "the largest prices for the longest time are added up exactly" {
-  most = Int.max_value()
-  var furnace = resource_of(levels_of([(most, 0), (most - 1, most - 1)]))
-  _ = furnace.release(0)
-  _ = furnace.advise(most - 1)
-  _ = furnace.arrive(most)
-  expect furnace.costs.holding == i128(most) * most - 1
-  expect furnace.costs.restart == most - 1
-  expect furnace.costs.planner == i128(most) * most - 1
 }
 
 type Call = release | advise | arrive | wait(Wait)

@@ -1,6 +1,6 @@
 // What late ticks and early steps add to the bound, as a user of the package meets it.
-import ./doze { Advice, Resource }
-import ./helpers { idle, levels_of, radio, resource_of }
+import ./doze { Advice, Costs, Level, Resource }
+import ./helpers { idle, levels_of, new_radio, radio, resource_of, switch }
 
 // Takes a resource through a spell from time 0, and asks at just these times.
 fn ask_at(edit resource: Resource, times: [Int], arrival: Int) {
@@ -66,4 +66,76 @@ test "a cheap early step doesn't let a wrong forecast waste more" {
   expect server.advise(0) == Advice { level: 1, ask_again_at: 478 }
   _ = server.arrive(1)
   expect server.costs.total() == 21 and server.costs.planner == 11
+}
+
+test "a step just ahead of an arrival in the same tick is charged, and counted as early" {
+  var lamp = resource_of(levels_of([(100, 0), (0, 150)]))
+  _ = lamp.release(0)
+  _ = lamp.advise(1)
+  expect lamp.arrive(1) == 1
+  expect lamp.costs.total() == 250 and lamp.costs.planner == 100 and lamp.costs.early_steps == 1
+}
+
+// On a real clock, a timer fires as its tick begins, and work may arrive later in that tick.
+fn costs_if_timer_comes_first(levels: [Level], length: Int) -> Costs {
+  var resource = resource_of(levels)
+  var advice = resource.release(0)
+  while advice.ask_again_at is some(next) and next <= length { advice = resource.advise(next) }
+  _ = resource.arrive(length)
+  resource.costs
+}
+
+test "with whole thresholds, a step just ahead of an arrival keeps the bound" {
+  length = each(0..30)
+  costs = costs_if_timer_comes_first(radio(), length)
+  expect costs.early_steps == if length is 5 | 25 { 1 } else { 0 }
+  expect costs.total() <= 2 * costs.planner
+}
+
+test "if a restart costs less than a tick of holding, an early step needs its slip allowance" {
+  costs = costs_if_timer_comes_first(levels_of([(100, 0), (0, 99)]), 0)
+  expect costs == Costs { spells: 1, restart: 99, planner: 0, early_steps: 1, slip_allowance: 99 }
+}
+
+test "work in the tick of a forecast's step makes it an early step" {
+  var switch = resource_of(switch())
+  _ = switch.release(0)
+  expect switch.forecast(0, 1000) == Advice { level: 0, ask_again_at: 99 }
+  _ = switch.advise(99)
+  _ = switch.arrive(99)
+  expect switch.costs.total() == 199 and switch.costs.planner == 99
+  expect switch.costs.early_steps == 1 and switch.costs.late_ticks == 0
+}
+
+test "ticks are late from a forecast's step on, and add to what's affordable" {
+  var switch = resource_of(switch())
+  _ = switch.release(0)
+  _ = switch.forecast(0, 1000)
+  _ = switch.advise(110)
+  _ = switch.arrive(1000)
+  expect switch.costs.total() == 210 and switch.costs.planner == 100
+  expect switch.costs.early_steps == 0 and switch.costs.late_ticks == 11
+  _ = switch.release(1000)
+  expect switch.forecast(1000, 2000) == Advice { level: 0, ask_again_at: 1098 }
+}
+
+test "withdrawing a forecast whose step is due leaves only the ticks that were already late" {
+  (now, late_ticks, allowance) = each((2, 0, 0), (4, 2, 20))
+  var radio = resource_of(radio())
+  _ = radio.release(0)
+  expect radio.forecast(0, 100) == Advice { level: 0, ask_again_at: 2 }
+  expect radio.forecast(now, now) == Advice { level: 0, ask_again_at: 5 }
+  _ = radio.arrive(5)
+  expect radio.costs.total() == 50 and radio.costs.planner == 50 and radio.costs.early_steps == 0
+  expect radio.costs.late_ticks == late_ticks and radio.costs.slip_allowance == allowance
+}
+
+test "a caller is late only from the end of the linger time" {
+  var radio = new_radio(linger: 3)
+  _ = radio.release(0)
+  expect radio.forecast(0, 100) == Advice { level: 0, ask_again_at: 3 }
+  expect radio.advise(4) == Advice { level: 1, ask_again_at: 19 }
+  _ = radio.arrive(10)
+  expect radio.costs.total() == 94 and radio.costs.planner == 70
+  expect radio.costs.late_ticks == 1 and radio.costs.early_steps == 0
 }

@@ -1,6 +1,9 @@
-// What a straggler's spell leaves of forecasts and learning, as a user of the package meets it.
-import ./doze { Advice, Resource, Ticks }
-import ./helpers { has_no_slips, idle, new_radio, trained_radio }
+// What a straggler finds, and what its spell leaves of forecasts and learning.
+import ./doze { Advice }
+import ./helpers {
+  Outcome, expectant_radio, has_no_slips, idle, idle_through, new_radio, radio_with_savings,
+  trained_radio,
+}
 
 test "a straggler after each packet undoes neither forecasts nor learning" {
   learns = each(false, true)
@@ -12,14 +15,6 @@ test "a straggler after each packet undoes neither forecasts nor learning" {
 
   expect radio.costs.total() == if learns { 18_304 } else { 18_048 }
   expect radio.costs.spells == 200 and radio.costs.planner == 15_000 and has_no_slips(radio.costs)
-}
-
-// Makes a radio that was released at 0, with work expected at 100.
-fn expectant_radio(linger: Ticks) -> Resource {
-  var radio = new_radio(linger)
-  _ = radio.release(0)
-  _ = radio.forecast(0, 100)
-  radio
 }
 
 test "a forecast is kept through any number of stragglers" {
@@ -51,13 +46,6 @@ test "a straggler doesn't bring back a forecast that was withdrawn" {
   expect radio.release(2).ask_again_at == 7
 }
 
-test "an old time doesn't make an arrival a straggler" {
-  var radio = expectant_radio(3)
-  _ = radio.advise(3)
-  _ = radio.arrive(2)
-  expect radio.release(3).ask_again_at == 8
-}
-
 test "a forecast that was kept takes the place of learning, even if its time comes during use" {
   var radio = trained_radio([100, 100, 100], linger: 3)
   expected_at = each(302, 303)
@@ -87,4 +75,23 @@ test "it's the latest forecast that a straggler keeps" {
   _ = radio.arrive(2)
   expect radio.release(2) == Advice { level: 0, ask_again_at: 5 }
   expect radio.advise(5) == Advice { level: 1, ask_again_at: if is_replaced { 27 } else { 17 } }
+}
+
+test "a straggler finds the resource ready, unless it has no linger time" {
+  var lingering = radio_with_savings(3, spells: 3), hasty = radio_with_savings(0, spells: 3)
+  expect idle(edit lingering, 300, 302, 400) == Outcome { moves: [], paid: 20 }
+  expect idle(edit hasty, 300, 302, 400) == Outcome { moves: [(300, 2)], paid: 130 }
+}
+
+test "a learning resource lingers, and learns from whole spells, but not a straggler's" {
+  var radio = new_radio(linger: 3, learns: true)
+  paid = idle_through(edit radio, [100, 100, 100, 100, 100, 100, 2, 100])
+  expect paid == [260, 260, 260, 228, 196, 160, 20, 160]
+  expect radio.costs.total() == 1544 and radio.costs.planner == 930 and has_no_slips(radio.costs)
+}
+
+test "a spell that's as long as the linger time is learned from" {
+  var radio = new_radio(linger: 3, learns: true)
+  paid = idle_through(edit radio, [100, 100, 100, 100, 100, 100, 3, 100])
+  expect paid == [260, 260, 260, 228, 196, 160, 30, 260]
 }

@@ -1,7 +1,7 @@
-// Arrivals that are reported with an old time, as a user of the package meets them.
+// Calls whose time is earlier than the clock, as a user of the package meets them.
 import tasks
 import ./doze { Advice, Resource, TimeWentBackward }
-import ./helpers { new_radio }
+import ./helpers { expectant_radio, new_radio }
 
 test "an arrival with an old time counts as coming at the latest time" {
   var radio = new_radio()
@@ -36,4 +36,29 @@ test "a timer's task that gets ahead of the worker's doesn't turn a busy radio o
       expect Radio.advise(25) == Advice { level: 0, ask_again_at: none }
     },
   )
+}
+
+test "a time that goes backward is refused, and changes nothing" {
+  var radio = new_radio()
+  _ = radio.release(10)
+  before = copy radio
+  expect radio.release(9) fails TimeWentBackward { now: 9, latest: 10 }
+  expect radio.advise(9) fails TimeWentBackward { now: 9, latest: 10 }
+  expect radio.forecast(9, 100) fails TimeWentBackward { now: 9, latest: 10 }
+  expect radio == before
+}
+
+test "a refused time is explained with the latest time first" {
+  var radio = new_radio()
+  _ = radio.release(10)
+  var message = ""
+  _ = radio.advise(7) catch refusal { message = "{refusal}" }
+  expect message == "the time went backward, from 10 to 7"
+}
+
+test "an old time doesn't make an arrival a straggler" {
+  var radio = expectant_radio(linger: 3)
+  _ = radio.advise(3)
+  _ = radio.arrive(2)
+  expect radio.release(3).ask_again_at == 8
 }
