@@ -3,10 +3,11 @@ import random
 import ./doze { Advice, Costs, Level }
 import ./helpers { Modest, Small, SmallLevels, levels_of, plain_level, radio, resource_of }
 
-// `running` has the costs so far, and `settled` has those of the spells that have ended. `used` is
-// the levels that the usual rule ever chooses.
+// `running` has the costs so far, and `settled` has those of the spells that have ended. `usual`
+// has the usual rule's level for each tick up to the horizon, and `used` has each of those once.
 data Model {
   levels: List<Level>,
+  usual: List<Int>,
   used: List<Int>,
   learns: Bool,
   linger: Int,
@@ -26,9 +27,12 @@ data Forecast { made_at: Int, expected_at: Int }
 const horizon = 130
 
 fn Model.new(levels: [Level], learns: Bool, linger: Int) -> Model {
-  var used = List<Int>()
-  for tick in 0..=horizon { used.push_unique(plain_level(levels, tick)) }
-  Model { levels, used, learns, linger }
+  usual = List.filled_by(horizon + 1, tick => plain_level(levels, tick))
+  Model { levels, usual, used: Set.of(usual).keys(), learns, linger }
+}
+
+fn Model.usual_level(self, idle_for: Int) -> Int {
+  @usual.get(idle_for) else plain_level(@levels, idle_for)
 }
 
 fn Model.is_deeper(self, level: Int, other: Int) -> Bool {
@@ -36,7 +40,7 @@ fn Model.is_deeper(self, level: Int, other: Int) -> Bool {
 }
 
 fn Model.planner_level(self, length: Int) -> Int {
-  if length <= 0 { 0 } else { plain_level(@levels, length - 1) }
+  if length <= 0 { 0 } else { @usual_level(length - 1) }
 }
 
 fn Model.goal(self, since: Int) -> Int {
@@ -62,7 +66,7 @@ fn Model.keeps_bound(self, since: Int, level: Int, wait: Int) -> Bool {
 
 fn Model.advised_level(self) -> Int {
   since = @idle_since else return 0
-  usual = plain_level(@levels, @now - since)
+  usual = @usual_level(@now - since)
 
   // It stays ready while it lingers, unless the usual rule moves it.
   if @now < since + @linger { return usual }
@@ -176,16 +180,14 @@ fn compare(levels: [Level], learns: Bool, linger: Int, calls: [Call]) {
   }
 }
 
-test "any calls agree with the model" (small: SmallLevels, learns: Bool, calls: List<Call>) {
-  compare(small.list(), learns, 0, calls)
-}
-
-test "any calls agree with the model, with a linger time" (
+// Both tests try every input with no linger time too.
+test "any calls agree with the model" (
   small: SmallLevels,
   learns: Bool,
   linger: Small,
   calls: List<Call>,
 ) {
+  compare(small.list(), learns, 0, calls)
   compare(small.list(), learns, linger, calls)
 }
 
@@ -208,17 +210,14 @@ fn compare_long_run(seed: u64, learns: Bool, linger: Int) {
   compare(if rng.below(2) == 0 { radio() } else { uneven }, learns, linger, calls)
 }
 
-test "long runs through several levels agree with the model" (seed: u64, learns: Bool) {
-  compare_long_run(seed, learns, 0)
-}
-
 // These end before, at and after the thresholds of both sets of levels.
 type Linger = Int where 1 <= it <= 30
 
-test "long runs agree with the model, with a linger time" (
+test "long runs through several levels agree with the model" (
   seed: u64,
   learns: Bool,
   linger: Linger,
 ) {
+  compare_long_run(seed, learns, 0)
   compare_long_run(seed, learns, linger)
 }

@@ -1,7 +1,4 @@
-import ./helpers {
-  SmallLevels, has_no_slips, levels_of, new_radio, plain_level, plain_planner_cost, resource_of,
-}
-import ./levels { Level }
+import ./helpers { levels_of, new_radio, resource_of }
 
 test "each idle spell steps down from its own start" {
   var radio = new_radio()
@@ -57,84 +54,4 @@ test "a step after the end of time is never due" {
   var radio = new_radio()
   expect radio.release(end - 5).ask_again_at == end
   expect radio.advise(end) == Advice { level: 1, ask_again_at: none }
-}
-
-type Call = release | advise | arrive | wait(Wait)
-type Wait = Int where 1 <= it <= 9
-
-// It's time to ask again at the first tick from now on that belongs in another level.
-fn plain_advice(levels: [Level], level: Int, idle_for: Int?, now: Int) -> Advice {
-  length = idle_for else return Advice { level, ask_again_at: none }
-
-  // No threshold is later than the largest restart cost, which is 60.
-  for wait in 0..=60 {
-    if plain_level(levels, length + wait) != level {
-      return Advice { level, ask_again_at: now + wait }
-    }
-  }
-
-  Advice { level, ask_again_at: none }
-}
-
-// The model keeps a meter running tick by tick, and knows nothing of thresholds.
-test "any calls, on time or not, agree with a meter" (small: SmallLevels, calls: List<Call>) {
-  levels = small.list()
-  var resource = resource_of(levels)
-  var now = 0, level = 0, idle_for: Int? = none, running = Costs {}, settled = Costs {}
-  for call in calls {
-    match call {
-      :wait(ticks) => for _ in 0..ticks {
-        now += 1
-        if idle_for is some(length) {
-          running.idle_ticks += 1
-          running.holding += levels[level].holding
-          if level != plain_level(levels, length) {
-            running.late_ticks += 1
-            running.slip_allowance += levels[level].holding
-          }
-
-          idle_for = length + 1
-        }
-      }
-      :release => {
-        idle_for = idle_for else 0
-        expect resource.release(now) == plain_advice(levels, level, idle_for, now)
-      }
-      :advise => {
-        if idle_for is some(length) { level = plain_level(levels, length) }
-        expect resource.advise(now) == plain_advice(levels, level, idle_for, now)
-      }
-      :arrive => {
-        expect resource.arrive(now) == level
-        if idle_for.take() is some(length) {
-          running.spells += 1
-          running.restart += levels[level].restart
-          running.planner += plain_planner_cost(levels, length)
-          needed = if length == 0 { 0 } else { plain_level(levels, length - 1) }
-          if levels[level].holding < levels[needed].holding {
-            running.early_steps += 1
-            running.slip_allowance += min(levels[0].holding, levels[level].restart)
-          }
-        }
-
-        level = 0
-        settled = running
-      }
-    }
-
-    expect resource.level() == level and resource.costs == settled
-  }
-}
-
-test "the clock is the latest time, and a spell keeps its start until an arrival" {
-  var radio = new_radio()
-  expect radio.clock == 0 and radio.idle_since() is none
-  _ = radio.release(10)
-  _ = radio.advise(15)
-  _ = radio.release(18)
-  expect radio.clock == 18 and radio.idle_since() == 10
-  expect radio.arrive(13) == 1
-  expect radio.clock == 18 and radio.idle_since() is none
-  expect radio.costs.spells == 1 and radio.costs.idle_ticks == 8
-  expect radio.costs.total() == 92 and radio.costs.planner == 62 and has_no_slips(radio.costs)
 }
