@@ -35,15 +35,10 @@ test "a bound that wouldn't fit in an i128 doesn't overflow" {
   most = Int.max_value()
   var furnace = resource_of(levels_of([(most, 0), (most - 1, 0), (most - 2, 5)]))
 
-  // Each late tick adds the largest price to the bound. The early steps restart for free.
-  for _ in 0..100 {
-    _ = furnace.release(0)
-    _ = furnace.advise(0)
-    _ = furnace.arrive(0)
-  }
-
+  // Each late tick adds the largest price to the bound.
   _ = furnace.release(0)
   _ = furnace.arrive(most - 10)
-  expect furnace.costs.early_steps == 100 and furnace.costs.late_ticks == most - 10
+  expect furnace.costs.early_steps == 0 and furnace.costs.late_ticks == most - 10
+  expect furnace.costs.slip_allowance > i128.max_value() - 2 * furnace.costs.planner
   expect idle(edit furnace, most - 10, most, most).moves == [(most - 10, 2)]
 }

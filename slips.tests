@@ -23,6 +23,13 @@ test "an early step is allowed a tick of staying ready, or its restart if that's
   expect lamp.costs.early_steps == 1 and lamp.costs.slip_allowance == min(restart, 100)
 }
 
+test "early steps that restart for free are counted, but add no allowance" {
+  most = Int.max_value()
+  var furnace = resource_of(levels_of([(most, 0), (most - 1, 0), (most - 2, 5)]))
+  for _ in 0..100 { ask_at(edit furnace, [0], arrival: 0) }
+  expect furnace.costs.early_steps == 100 and furnace.costs.slip_allowance == 0
+}
+
 test "the largest allowances are exact, even past the largest Total" {
   most = Int.max_value()
   early_steps = each(0, 5)
