@@ -286,18 +286,18 @@ pub fn Resource.advise(edit self, now: Ticks) -> Advice fails TimeWentBackward {
 // It's never refused, since the work is real whatever time it's given. One that's earlier than
 // `clock` counts as `clock`. The `fails` is only here so that callers who catch it still compile.
 pub fn Resource.arrive(edit self, now: Ticks) -> Size fails TimeWentBackward {
-  claim succeeds and @clock == max(now, old @clock) and @idle_since() is none
   claim succeeds and result == (old self).level()
-  claim if succeeds and (old self).idle_since() is some(since) {
+  claim @clock == max(now, old @clock) and @idle_since() is none
+  claim if (old self).idle_since() is some(since) {
     @costs.planner == old @costs.planner + least_cost(@policy.levels, @clock - since)
-      and @costs.restart == old @costs.restart + @policy.levels[result].restart
+      and @costs.restart == old @costs.restart + @policy.levels[(old self).level()].restart
       and @costs.spells == old @costs.spells + 1
       and @costs.idle_ticks == old @costs.idle_ticks + (@clock - since)
       and @costs.early_steps
         == old @costs.early_steps
           + if (old self).has_just_stepped()
               and @clock == old @clock
-              and is_too_deep(@policy.levels, result, @clock - since) {
+              and is_too_deep(@policy.levels, (old self).level(), @clock - since) {
                 1
               } else {
                 0
@@ -319,20 +319,16 @@ pub fn Resource.arrive(edit self, now: Ticks) -> Size fails TimeWentBackward {
   claim never panics except [Costs.add]
 
   @set_clock(max(now, @clock))
-  level = @level()
-  var kept: Ticks? = none
-  if @state is :idle(spell) {
-    @costs.add(spell, @policy)
-    if spell.length < @linger {
-      if spell.is_forecast and spell.expected_length > spell.length {
-        kept = @clock + (spell.expected_length - spell.length)
-      }
-    } else if @recent_lengths is some(recent) {
-      @recent_lengths = [spell.length, recent[0], recent[1]]
-    }
+  :idle(spell) = @state else {
+    @state = :in_use(none)  // More work during use ends any forecast.
+    return ready
   }
 
-  @state = :in_use(kept)
+  level = @level()
+  is_straggler = spell.is_ended_by_straggler(@linger)
+  @costs.add(spell, @policy)
+  if not is_straggler { learn(edit @recent_lengths, spell.length) }
+  @state = :in_use(if is_straggler { spell.forecast_to_come(@clock) } else { none })
   level
 }
 
@@ -344,6 +340,10 @@ fn Resource.expect_length(edit self, length: Ticks) {
     spell.expected_length = length
     spell.savings = @costs.savings()
   }
+}
+
+fn learn(edit recent_lengths: [Ticks; 3]?, length: Ticks) {
+  if recent_lengths is some(recent) { recent_lengths = [length, recent[0], recent[1]] }
 }
 
 fn Resource.learned_length(self) -> Ticks {

@@ -202,6 +202,21 @@ fn Spell.can_bring_forward(self, policy: Policy, linger: Ticks, step: Step, leng
     and paid + level.holding - 2 * policy.planner_cost(u64(length) + 1) <= room
 }
 
+// Whether an arrival now is a straggler, which is one that comes before the linger time is over.
+pub fn Spell.is_ended_by_straggler(self, linger: Ticks) -> Bool { @length < linger }
+
+// Returns the time at which the caller's forecast expects work, if that's still to come. `now` is
+// the time at which the spell has its present length.
+pub fn Spell.forecast_to_come(self, now: Ticks) -> Ticks? {
+  proved require not @is_forecast or now - @length + @expected_length <= Int.max_value()
+
+  if @is_forecast and @expected_length > @length {
+    now + (@expected_length - @length)
+  } else {
+    none
+  }
+}
+
 // Returns the cost of restarting now.
 pub fn Spell.restart(self, policy: Policy) -> Total {
   proved require @is_valid(policy)
