@@ -342,6 +342,8 @@ pub fn forecast_until_arrival(
 
   _ = resource.forecast(made_at, expected_at) catch _ { return none }
   for call in calls {
+    invariant resource.forecast_from(resource.clock) == max(expected_at, resource.clock)
+
     match call {
       :release(now) => _ = resource.release(now) catch _ {}
       :advise(now) => _ = resource.advise(now) catch _ {}

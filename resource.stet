@@ -5,8 +5,8 @@ part proofs/resource
 import ./costs { Costs, cannot_overflow }
 import ./levels { Level, Ticks, best_level, is_cheapest, least_cost, least_cost_grows, ready }
 import ./policy {
-  Advice, Policy, cheapest_until_next_step, has_whole_thresholds, is_deeper, more_steps_go_deeper,
-  entry_length, steps_reach_best_level,
+  Advice, Policy, cheapest_until_next_step, entry_length, has_whole_thresholds, is_deeper,
+  more_steps_go_deeper, steps_reach_best_level,
 }
 import ./spell { Spell, ample_savings, is_too_deep, too_deep_until_entered }
 
@@ -187,9 +187,8 @@ pub fn Resource.release(edit self, now: Ticks) -> Advice fails TimeWentBackward 
 
   @set_clock(now)
   if @state is :in_use(expected_at) {
-    length = if expected_at is some(time) { time - now } else { @learned_length() }
-    @state = :idle(Spell { is_forecast: expected_at is not none })
-    if length > 0 { @expect_length(length) }
+    @state = :idle(Spell {})
+    if expected_at is some(time) { @expect_work_at(time) } else { @expect_learned_length() }
   }
 
   @standing_advice()
@@ -222,13 +221,7 @@ pub fn Resource.forecast(edit self, now: Ticks, expected_at: Ticks) -> Advice
 
   @set_clock(now)
   @uses_forecasts = true
-  if edit @state is :idle(spell) {
-    spell.is_forecast = true
-    @expect_length(if expected_at > now { spell.length + (expected_at - now) } else { 0 })
-  } else {
-    @state = :in_use(expected_at)
-  }
-
+  @expect_work_at(expected_at)
   @standing_advice()
 }
 
@@ -332,11 +325,24 @@ pub fn Resource.arrive(edit self, now: Ticks) -> Size fails TimeWentBackward {
   level
 }
 
-// Tells the spell how long it's expected to last, and what it may spend on that.
-fn Resource.expect_length(edit self, length: Ticks) {
+// Records the caller's forecast. A spell keeps it as a length, which is 0 if the time has come.
+fn Resource.expect_work_at(edit self, time: Ticks) {
   proved require @uses_forecasts
 
   if edit @state is :idle(spell) {
+    spell.expected_length = if time > @clock { spell.length + (time - @clock) } else { 0 }
+    spell.is_forecast = true
+    spell.savings = @costs.savings()
+  } else {
+    @state = :in_use(time)
+  }
+}
+
+fn Resource.expect_learned_length(edit self) {
+  proved require not @spell().is_forecast
+
+  length = @learned_length()
+  if length > 0 and edit @state is :idle(spell) {
     spell.expected_length = length
     spell.savings = @costs.savings()
   }
@@ -386,7 +392,7 @@ spec fn Resource.spell(self) -> Spell {
 
 // When the caller's latest forecast expects work, or `now` if that time has come. It's never a
 // learned time.
-spec fn Resource.forecast_from(self, now: Int) -> Int? {
+internal spec fn Resource.forecast_from(self, now: Int) -> Int? {
   match @state {
     :in_use(some(time)) => max(time, now)
     :idle(spell) if spell.is_forecast => max(@clock - spell.length + spell.expected_length, now)
