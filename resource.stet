@@ -116,6 +116,15 @@ pub type Resource {
     }
   }
 
+  // A call is refused just if it would turn the clock back. A refusal says so, and changes nothing.
+  claim every pub method {
+    if fails TimeWentBackward(refusal) {
+      refusal.now < old @clock and refusal.latest == old @clock and self == old self
+    } else {
+      @clock >= old @clock
+    }
+  }
+
 // `release`, `forecast` or `advise` was given a time that's earlier than the resource's `clock`.
 pub data TimeWentBackward { now: Ticks, latest: Ticks }
 
@@ -174,13 +183,10 @@ pub fn Resource.level(self) -> Size {
 // This never steps down, so that another arrival in the same tick finds the resource ready. If a
 // step is due at once or is overdue, the answer says to ask again at `now`.
 pub fn Resource.release(edit self, now: Ticks) -> Advice fails TimeWentBackward {
-  claim fails == (now < old @clock)
-  claim if fails TimeWentBackward(refusal) { refusal.now == now and refusal.latest == old @clock }
-  claim if fails { self == old self } else { @clock == now and result == @standing_advice() }
+  claim if fails TimeWentBackward(refusal) { refusal.now == now }
+  claim if succeeds { @is_answer(now, result) }
   claim if succeeds { @idle_since() == ((old self).idle_since() else now) }
   claim @level() == (old self).level() and @costs == old @costs
-  claim if succeeds { result.level == @level() }
-  claim if succeeds { @is_time_to_ask(result.ask_again_at) }
   claim if succeeds { @expected_length(now) == (old self).expected_length(now) }
   claim @has_just_stepped() == ((old self).has_just_stepped() and @clock == old @clock)
   claim never panics
@@ -201,13 +207,10 @@ pub fn Resource.release(edit self, now: Ticks) -> Advice fails TimeWentBackward 
 // Like `release`, this never steps down, and its answer replaces any earlier time to ask again.
 pub fn Resource.forecast(edit self, now: Ticks, expected_at: Ticks) -> Advice
     fails TimeWentBackward {
-  claim fails == (now < old @clock)
-  claim if fails TimeWentBackward(refusal) { refusal.now == now and refusal.latest == old @clock }
-  claim if fails { self == old self } else { @clock == now and result == @standing_advice() }
+  claim if fails TimeWentBackward(refusal) { refusal.now == now }
+  claim if succeeds { @is_answer(now, result) }
   claim @idle_since() == (old self).idle_since()
   claim @level() == (old self).level() and @costs == old @costs
-  claim if succeeds { result.level == @level() }
-  claim if succeeds { @is_time_to_ask(result.ask_again_at) }
   claim if succeeds { @forecast_from(now) == max(expected_at, now) }
   claim every start: Ticks {
     if succeeds and start >= now {
@@ -231,12 +234,10 @@ pub fn Resource.forecast(edit self, now: Ticks, expected_at: Ticks) -> Advice
 //
 // If something arrives in this same tick, call `arrive` first.
 pub fn Resource.advise(edit self, now: Ticks) -> Advice fails TimeWentBackward {
-  claim fails == (now < old @clock)
-  claim if fails TimeWentBackward(refusal) { refusal.now == now and refusal.latest == old @clock }
-  claim if fails { self == old self } else { @clock == now and result == @standing_advice() }
+  claim if fails TimeWentBackward(refusal) { refusal.now == now }
+  claim if succeeds { @is_answer(now, result) }
   claim @idle_since() == (old self).idle_since() and @costs == old @costs
-  claim if succeeds { result.level == @level() }
-  claim if succeeds { @is_time_to_ask(result.ask_again_at) and not @is_due_at(now) }
+  claim if succeeds { not @is_due_at(now) }
   claim if succeeds and @idle_since() is none {
     result == Advice { level: ready, ask_again_at: none }
   }
@@ -458,6 +459,14 @@ spec fn Resource.would_keep_bound(self, level: Level, wait: Int, added: Int) -> 
 pub spec fn Resource.is_due_at(self, time: Int) -> Bool {
   @state is :idle(spell)
     and spell.is_due_at_length(@policy, @linger, spell.length + (time - @clock))
+}
+
+// The resource has accepted this time, and this is its level and the time to ask again.
+spec fn Resource.is_answer(self, now: Ticks, advice: Advice) -> Bool {
+  @clock == now
+    and advice == @standing_advice()
+    and advice.level == @level()
+    and @is_time_to_ask(advice.ask_again_at)
 }
 
 // A caller who waits until then won't be refused, misses no step, and isn't woken for nothing.
