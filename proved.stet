@@ -1,12 +1,15 @@
-// The package's promises that take more than one call to state. This file is only here for its
-// proofs, and users can't import it.
+// The package's promises that don't belong to any one call, and the callers that they describe.
+// This file is only here for its proofs, and users can't import it.
+
+part proofs/proved
+
 import ./costs { Costs }
-import ./levels { Level, Ticks, best_level, least_cost, ready }
-import ./policy { Advice, Policy, is_deeper }
-import ./resource {
-  Resource, advice_is_not_too_deep, is_deep_enough_until_due, restart_is_no_more_than_planners,
+import ./levels { Level, Ticks, best_level, is_cheapest, least_cost, ready }
+import ./policy {
+  Advice, Policy, cheapest_until_next_step, is_deeper, more_steps_go_deeper, steps_reach_best_level,
 }
-import ./spell { is_too_deep }
+import ./resource { Resource }
+import ./spell { is_too_deep, too_deep_until_entered }
 
 // The resource is in use for `busy` ticks, and then nothing arrives for `idle` ticks.
 pub data Visit {
@@ -71,7 +74,7 @@ fn forecast_while_busy(edit resource: Resource, end: Ticks, forecasts: [Forecast
   }
 }
 
-// Takes the resource through one spell.
+// Takes the resource through one spell. The claims about what that costs are promises too.
 fn idle_on_time(edit resource: Resource, start: Ticks, arrival: Ticks, forecasts: [Forecast]) {
   proved require resource.idle_since() is none and resource.clock <= start <= arrival
   claim succeeds
@@ -184,32 +187,6 @@ fn wait_until(
   latest
 }
 
-// The resource has been on time since the start of this spell, and this is its latest advice.
-spec fn is_waiting(resource: Resource, advice: Advice, start: Ticks, arrival: Ticks) -> Bool {
-  resource.idle_since() == start
-    and resource.is_on_time_for(arrival)
-    and resource.is_time_to_ask(advice.ask_again_at)
-    and keeps_up_with_usual(resource, start, resource.clock)
-}
-
-// By this time it will have paid no more than usual to hold, and just that if it has no forecasts
-// or has lingered until then. And it's at least as deep as usual.
-spec fn keeps_up_with_usual(resource: Resource, start: Ticks, time: Ticks) -> Bool {
-  level = resource.policy.levels[resource.level()]
-  held =
-    resource.holding_so_far() - resource.costs.holding + level.holding * (time - resource.clock)
-  usual = usual_holding(resource.policy.levels, time - start)
-  (held == usual or (held < usual and resource.has_forecasts() and time - start > resource.linger))
-    and level.restart >= best_level(resource.policy.levels, time - start).restart
-}
-
-// Its level is no deeper than the planner's for this arrival. Nor is its goal, unless it will
-// linger until then.
-spec fn is_safe(resource: Resource, start: Ticks, arrival: Ticks) -> Bool {
-  (resource.expected_length(start) <= arrival - start or arrival - start <= resource.linger)
-    and not is_too_deep(resource.policy.levels, resource.level(), arrival - start)
-}
-
 spec fn none_is_after(forecasts: [Forecast], arrival: Ticks) -> Bool {
   every forecast in forecasts { forecast.expected_at <= arrival }
 }
@@ -222,26 +199,6 @@ spec fn usual_cost(levels: [Level], length: Int) -> Int {
 spec fn usual_holding(levels: [Level], length: Int) -> Int {
   if length <= 0 { return 0 }
   usual_holding(levels, length - 1) + best_level(levels, length).holding
-}
-
-proof fn waiting_costs_no_more_than_usual(
-  resource: Resource,
-  advice: Advice,
-  start: Ticks,
-  time: Ticks,
-) {
-  require resource.idle_since() == start and resource.is_time_to_ask(advice.ask_again_at)
-  require keeps_up_with_usual(resource, start, resource.clock)
-  require resource.clock <= time <= (advice.ask_again_at else time)
-
-  claim keeps_up_with_usual(resource, start, time) and resource.late_ticks_until(time) == 0
-
-  decreases time
-
-  if time > resource.clock {
-    waiting_costs_no_more_than_usual(resource, advice, start, time - 1)
-    is_deep_enough_until_due(resource, start, time - 1)
-  }
 }
 
 pub type Call = release(Ticks) | advise(Ticks) | arrive(Ticks) | forecast(Ticks, Ticks)
@@ -383,6 +340,35 @@ pub proof fn asks_again_just_in_time(policy: Policy, earlier: Ticks, later: Tick
   }
 }
 
+// Without forecasts, a step is due just when the level wouldn't be the cheapest if the spell ended
+// with that tick. So those are the ticks that count as late.
+pub proof fn late_just_when_not_cheapest(resource: Resource, time: Ticks) {
+  require not resource.has_forecasts() and time >= resource.clock
+
+  claim resource.is_due_at(time)
+    == (resource.idle_since() is some(since)
+      and not is_cheapest(resource.policy.levels, resource.level(), time - since + 1))
+
+  if resource.idle_since() is some(since) {
+    cheapest_until_next_step(resource.policy, resource.steps_taken(), time - since + 1)
+  }
+}
+
+// Without forecasts, it can be too deep only in the tick that it stepped. So every arrival that
+// finds it too deep counts as an early step.
+pub proof fn too_deep_only_at_a_step(resource: Resource, time: Ticks) {
+  require not resource.has_forecasts() and time >= resource.clock
+
+  claim if resource.idle_since() is some(since)
+      and is_too_deep(resource.policy.levels, resource.level(), time - since) {
+    resource.has_just_stepped() and time == resource.clock
+  }
+
+  if resource.idle_since() is some(since) {
+    too_deep_until_entered(resource.policy, resource.steps_taken(), time - since)
+  }
+}
+
 // A plan for one idle spell is a list of stays, which may go up and down through the levels.
 pub data Stay { level: Level, ticks: Ticks }
 
@@ -405,26 +391,4 @@ pub proof fn no_plan_beats_the_planner(levels: [Level], plan: [Stay]) {
   claim least_cost(levels, plan_length(plan)) <= plan_cost(plan, 0)
 
   one_level_does_as_well(plan, 0)
-}
-
-// The level in a plan that's cheapest to hold.
-spec fn thriftiest(plan: [Stay]) -> Level {
-  claim plan.size == 0 or any stay in plan { stay.level == result }
-
-  last = plan.last() else return Level { holding: 0, restart: 0 }
-  if plan.size == 1 { return last.level }
-  earlier = thriftiest(plan[..plan.size - 1])
-  if last.level.holding < earlier.holding { last.level } else { earlier }
-}
-
-proof fn one_level_does_as_well(plan: [Stay], next_restart: Int) {
-  require plan.size > 0
-
-  claim thriftiest(plan).holding * plan_length(plan)
-      + max(thriftiest(plan).restart - next_restart, 0)
-    <= plan_cost(plan, next_restart)
-
-  if plan.size > 1 {
-    one_level_does_as_well(plan[..plan.size - 1], plan[plan.size - 1].level.restart)
-  }
 }

@@ -3,10 +3,9 @@
 part proofs/resource
 
 import ./costs { Costs, cannot_overflow }
-import ./levels { Level, Ticks, best_level, is_cheapest, least_cost, least_cost_grows, ready }
+import ./levels { Level, Ticks, least_cost, least_cost_grows, ready }
 import ./policy {
-  Advice, Policy, cheapest_until_next_step, entry_length, has_whole_thresholds, is_deeper,
-  more_steps_go_deeper, steps_reach_best_level,
+  Advice, Policy, entry_length, has_whole_thresholds, is_deeper, more_steps_go_deeper,
 }
 import ./spell { Spell, ample_savings, is_too_deep, too_deep_until_entered }
 
@@ -390,6 +389,8 @@ pub spec fn Resource.has_forecasts(self) -> Bool { @uses_forecasts }
 spec fn Resource.spell(self) -> Spell {
   if @state is :idle(spell) { spell } else { Spell {} }
 }
+
+internal spec fn Resource.steps_taken(self) -> Size { @spell().taken }
 
 // When the caller's latest forecast expects work, or `now` if that time has come. It's never a
 // learned time.
