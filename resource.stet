@@ -1,6 +1,9 @@
 // Follows one resource through its idle spells, on the caller's clock.
+//
+// Each claim here is a promise to the user, unless it's marked as support, which means that it's
+// only there for another proof. promises.stet defines the terms that the promises use.
 
-part proofs/resource
+part promises, proofs/resource
 
 import ./costs { Costs, cannot_overflow }
 import ./levels { Level, Ticks, least_cost, least_cost_grows, ready }
@@ -28,92 +31,21 @@ pub type Resource {
   // Whether it learns, or has ever been given a forecast. Only the claims read this.
   uses_forecasts: Bool,
 }
+  // These two are support. They come first, since a claim's proof can use those above it.
+  claim @is_consistent()
+  claim every pub method except [forecast] { @uses_forecasts == old @uses_forecasts }
+
   // The bound, however the resource is called. A caller who's on time pays at most double.
   claim @costs.holding + @costs.restart <= 2 * @costs.planner + @costs.slip_allowance
+  claim @allows_only_for_slips() and @whole_thresholds_cover_early_steps()
 
-  // The allowance is never more than was paid, and is 0 for a caller who's on time.
-  claim 0 <= @costs.slip_allowance <= @costs.holding + @costs.restart
-  claim @costs.slip_allowance
-    <= @policy.levels[ready].holding * (@costs.late_ticks + @costs.early_steps)
-
-  // If no threshold was rounded, it doesn't matter whether a step or an arrival comes first in a
-  // tick, unless there are forecasts.
-  claim if has_whole_thresholds(@policy) and not @uses_forecasts {
-    @costs.holding + @costs.restart
-      <= 2 * @costs.planner + @policy.levels[ready].holding * @costs.late_ticks
-  }
-
-  claim cannot_overflow(@costs) and @costs.idle_ticks + @spell().length <= @clock
-  claim if @state is :idle(spell) {
-    spell.is_valid(@policy)
-      and (not spell.is_forecast
-        or @clock - spell.length + spell.expected_length <= Int.max_value())
-      and (spell.length >= @linger or entry_length(@policy.steps, spell.taken) <= spell.length + 1)
-  }
-
-  // It stays ready while it lingers, whatever is called, until the policy's own first step is due.
-  claim if @idle_since() is some(since) and @clock - since < @linger {
-    @level() == ready or (@policy.steps.first() is some(first) and first.after <= @clock - since)
-  }
-
-  // The spell's copy of the savings is right, unless it expects nothing, and so never reads it.
-  claim if @state is :idle(spell) {
-    spell.savings == min(@costs.headroom(), ample_savings)
-      or (spell.savings == 0 and spell.expected_length == 0)
-  }
-
-  claim if not @uses_forecasts {
-    @forecast_from(@clock) is none
-      and @recent_lengths is none
-      and (@state is not :idle(spell) or spell.is_usual(@policy))
-  }
-
-  claim every pub method except [forecast] { @uses_forecasts == old @uses_forecasts }
-  claim every pub method except [forecast, arrive] {
-    @forecast_from(@clock) == (old self).forecast_from(@clock)
-  }
-
+  // The advice, the costs and what's expected keep to their rules, whatever is called.
+  claim @stays_ready_while_lingering()
+  claim every pub method { @only_sleeps_more_deeply(old self) }
+  claim every pub method { @meters_each_tick(old self) }
+  claim every pub method { @learns_from_no_straggler(old self) }
   claim every pub method { @policy == old @policy and @linger == old @linger }
-
-  // What's been learned changes only when a spell ends that isn't a straggler's.
-  claim every pub method {
-    @recent_lengths == old @recent_lengths
-      or (@costs.spells > old @costs.spells
-        and @costs.idle_ticks - old @costs.idle_ticks >= @linger)
-  }
-
-  // Each idle tick is charged once, at the rate of the level that was occupied.
-  claim every pub method {
-    @holding_so_far()
-      == (old self).holding_so_far() + (old self).idle_rate() * (@clock - old @clock)
-  }
-
-  // A tick is counted as late just if it was spent idle, and asking in it would have moved the
-  // resource.
-  claim every pub method {
-    @late_ticks_so_far() == (old self).late_ticks_so_far() + (old self).late_ticks_until(@clock)
-  }
-
-  // A late tick adds to the allowance just what it cost. An early step adds a tick of staying
-  // ready, or its restart if that's less.
-  claim every pub method {
-    @allowance_so_far()
-      == (old self).allowance_so_far()
-        + (old self).idle_rate() * (old self).late_ticks_until(@clock)
-        + if @costs.early_steps > old @costs.early_steps {
-          min(@policy.levels[ready].holding, @costs.restart - old @costs.restart)
-        } else {
-          0
-        }
-  }
-
-  // While it stays idle, it keeps its level or moves to a deeper one, whatever is called.
-  claim every pub method {
-    if (old self).idle_since() is not none and @idle_since() is not none {
-      @level() == (old self).level()
-        or is_deeper(@policy.levels[@level()], @policy.levels[(old self).level()])
-    }
-  }
+  claim every pub method except [forecast, arrive] { @keeps_forecast(old self) }
 
   // A call is refused just if it would turn the clock back. A refusal says so, and changes nothing.
   claim every pub method {
@@ -187,8 +119,10 @@ pub fn Resource.release(edit self, now: Ticks) -> Advice fails TimeWentBackward 
   claim if succeeds { @idle_since() == ((old self).idle_since() else now) }
   claim @level() == (old self).level() and @costs == old @costs
   claim if succeeds { @expected_length(now) == (old self).expected_length(now) }
-  claim @has_just_stepped() == ((old self).has_just_stepped() and @clock == old @clock)
   claim never panics
+
+  // This is support.
+  claim @tracks_steps(old self)
 
   @set_clock(now)
   if @state is :in_use(expected_at) {
@@ -218,8 +152,10 @@ pub fn Resource.forecast(edit self, now: Ticks, expected_at: Ticks) -> Advice
     }
   }
 
-  claim @has_just_stepped() == ((old self).has_just_stepped() and @clock == old @clock)
   claim never panics
+
+  // This is support.
+  claim @tracks_steps(old self)
 
   @set_clock(now)
   @uses_forecasts = true
@@ -246,24 +182,13 @@ pub fn Resource.advise(edit self, now: Ticks) -> Advice fails TimeWentBackward {
     (@level() != (old self).level()) == (old self).is_due_at(now)
   }
 
-  claim @has_just_stepped()
-    == (@level() != (old self).level() or ((old self).has_just_stepped() and @clock == old @clock))
   claim every start: Ticks { @expected_length(start) == (old self).expected_length(start) }
   claim if succeeds and @idle_since() is not none { @is_in_deepest_choice((old self).level()) }
-
-  // Without forecasts, that's the policy's own advice.
-  claim if succeeds and not @has_forecasts() and @idle_since() is some(since) {
-    spec advice = @policy.advise(now - since)
-
-    result.level == advice.level
-      and if advice.ask_again_at is some(after) and since + after <= Int.max_value() {
-        result.ask_again_at is some(next) and next == since + after
-      } else {
-        result.ask_again_at is none
-      }
-  }
-
+  claim if succeeds and not @has_forecasts() { @is_usual_advice(result) }
   claim never panics
+
+  // This is support.
+  claim @tracks_steps(old self)
 
   @set_clock(now)
   spec taken = @spell().taken
@@ -281,31 +206,8 @@ pub fn Resource.advise(edit self, now: Ticks) -> Advice fails TimeWentBackward {
 pub fn Resource.arrive(edit self, now: Ticks) -> Size fails TimeWentBackward {
   claim succeeds and result == (old self).level()
   claim @clock == max(now, old @clock) and @idle_since() is none
-  claim if (old self).idle_since() is some(since) {
-    @costs.planner == old @costs.planner + least_cost(@policy.levels, @clock - since)
-      and @costs.restart == old @costs.restart + @policy.levels[(old self).level()].restart
-      and @costs.spells == old @costs.spells + 1
-      and @costs.idle_ticks == old @costs.idle_ticks + (@clock - since)
-      and @costs.early_steps
-        == old @costs.early_steps
-          + if (old self).has_just_stepped()
-              and @clock == old @clock
-              and is_too_deep(@policy.levels, (old self).level(), @clock - since) {
-                1
-              } else {
-                0
-              }
-  } else {
-    @costs == old @costs
-  }
-
-  // A forecast outlives no other arrival, and none is made up.
-  claim if @forecast_from(@clock) is some(time) {
-    (old self).forecast_from(@clock) == time
-      and time > @clock
-      and (old self).idle_since() is some(since)
-      and @clock - since < @linger
-  }
+  claim @charges_for_spell(old self)
+  claim @keeps_forecast_only_after_straggler(old self)
 
   // The counts of spells and of early steps would overflow after 2^56 spells. proved.stet shows
   // that `Costs.add` doesn't panic before then.
@@ -380,127 +282,4 @@ fn Resource.time_of_next_step(self) -> Ticks? {
   :idle(spell) = @state else return none
   after = try spell.length_at_next_step(@policy, @linger)
   try (@clock - spell.length).checked_add(after)
-}
-
-// The resource learns, or has been given a forecast.
-pub spec fn Resource.has_forecasts(self) -> Bool { @uses_forecasts }
-
-// The current spell, or an empty one while the resource is in use.
-spec fn Resource.spell(self) -> Spell {
-  if @state is :idle(spell) { spell } else { Spell {} }
-}
-
-internal spec fn Resource.steps_taken(self) -> Size { @spell().taken }
-
-// When the caller's latest forecast expects work, or `now` if that time has come. It's never a
-// learned time.
-internal spec fn Resource.forecast_from(self, now: Int) -> Int? {
-  match @state {
-    :in_use(some(time)) => max(time, now)
-    :idle(spell) if spell.is_forecast => max(@clock - spell.length + spell.expected_length, now)
-    else => none
-  }
-}
-
-// It moved to its level in the tick that its clock shows.
-pub spec fn Resource.has_just_stepped(self) -> Bool {
-  @state is :idle(spell) and spell.has_just_stepped
-}
-
-// How long the current spell is expected to last, or else one that began at this time.
-pub spec fn Resource.expected_length(self, start: Int) -> Int {
-  if @state is :idle(spell) { return spell.expected_length }
-  if @state is :in_use(some(time)) { max(time - start, 0) } else { @learned_length() }
-}
-
-// Its level is the deepest of these: the one that it was in, the one that the usual rule gives, and
-// those among the policy's steps that a forecast allows.
-pub spec fn Resource.is_in_deepest_choice(self, previous: Size) -> Bool {
-  opaque
-
-  :idle(spell) = @state else return false
-  usual = @policy.advise(spell.length).level
-  @is_as_deep_as(previous)
-    and @is_as_deep_as(usual)
-    and (every step in @policy.steps {
-      if @forecast_allows(step.level) { @is_as_deep_as(step.level) }
-    })
-    and (@level() == previous
-      or @level() == usual
-      or (@forecast_allows(@level()) and any step in @policy.steps { step.level == @level() }))
-}
-
-spec fn Resource.is_as_deep_as(self, index: Size) -> Bool {
-  index == @level()
-    or (@policy.levels.get(index) is some(other) and is_deeper(@policy.levels[@level()], other))
-}
-
-// The linger time is over, and the level is no deeper than the goal and is affordable in this tick.
-spec fn Resource.forecast_allows(self, index: Size) -> Bool {
-  opaque
-
-  level = @policy.levels.get(index) else return false
-  since = @idle_since() else return false
-  @clock - since >= @linger
-    and not is_too_deep(@policy.levels, index, @expected_length(@clock))
-    and @would_keep_bound(level, 0, min(@policy.levels[ready].holding, level.restart))
-    and @would_keep_bound(level, 1, 0)
-}
-
-// The bound would hold over all the spells if it moved to this level now, and work came after
-// `wait` ticks and added this much to the allowance.
-spec fn Resource.would_keep_bound(self, level: Level, wait: Int, added: Int) -> Bool {
-  since = @idle_since() else return false
-  paid = @holding_so_far() + level.holding * wait + @costs.restart + level.restart
-  planner = @costs.planner + least_cost(@policy.levels, @clock + wait - since)
-  paid <= 2 * planner + @allowance_so_far() + added
-}
-
-// If nothing were called before this time, asking then would move the resource. `advise` claims so.
-pub spec fn Resource.is_due_at(self, time: Int) -> Bool {
-  @state is :idle(spell)
-    and spell.is_due_at_length(@policy, @linger, spell.length + (time - @clock))
-}
-
-// The resource has accepted this time, and this is its level and the time to ask again.
-spec fn Resource.is_answer(self, now: Ticks, advice: Advice) -> Bool {
-  @clock == now
-    and advice == @standing_advice()
-    and advice.level == @level()
-    and @is_time_to_ask(advice.ask_again_at)
-}
-
-// A caller who waits until then won't be refused, misses no step, and isn't woken for nothing.
-pub spec fn Resource.is_time_to_ask(self, ask_again_at: Ticks?) -> Bool {
-  (ask_again_at is not some(next) or next >= @clock) and every time: Ticks {
-    if time >= @clock {
-      @is_due_at(time) == (ask_again_at is some(next) and time >= next)
-    }
-  }
-}
-
-// The holding cost of all the spells, including one that hasn't ended.
-pub spec fn Resource.holding_so_far(self) -> Int { @costs.holding + @spell().holding }
-
-// The late ticks of all the spells, including one that hasn't ended.
-pub spec fn Resource.late_ticks_so_far(self) -> Int { @costs.late_ticks + @spell().late_ticks }
-
-// The slip allowance of all the spells, including one that hasn't ended.
-spec fn Resource.allowance_so_far(self) -> Int { @costs.slip_allowance + @spell().late_holding }
-
-// The ticks that will be late if nothing is called before this time.
-pub spec fn Resource.late_ticks_until(self, time: Int) -> Int {
-  :idle(spell) = @state else return 0
-  spell.ticks_due(@policy, @linger, spell.length + (time - @clock))
-}
-
-spec fn Resource.idle_rate(self) -> Int {
-  if @state is :in_use(_) { 0 } else { @policy.levels[@level()].holding }
-}
-
-// No step in this spell has been late, and none would be early for this arrival.
-pub spec fn Resource.is_on_time_for(self, arrival: Int) -> Bool {
-  @state is :idle(spell)
-    and spell.late_ticks == 0
-    and (@clock < arrival or (@clock == arrival and not spell.has_just_stepped))
 }
