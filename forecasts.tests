@@ -1,6 +1,6 @@
 // Forecasts, as a user of the package meets them.
 import ./doze { Advice, TimeWentBackward }
-import ./helpers { Outcome, has_no_slips, idle, levels_of, radio, resource_of, switch }
+import ./helpers { Outcome, has_no_slips, idle, levels_of, new_radio, radio, resource_of, switch }
 
 test "right forecasts come to cost what the planner pays" {
   var radio = resource_of(radio())
@@ -97,4 +97,13 @@ test "a forecast can't move a resource that has only a ready level" {
   _ = resource.arrive(100)
   expect resource.costs.total() == 700 and resource.costs.planner == 700
   expect has_no_slips(resource.costs)
+}
+
+test "a wrong forecast costs more than none" {
+  var radio = new_radio()
+  _ = radio.release(0)
+  _ = radio.forecast(0, 100)
+  _ = radio.advise(2)
+  _ = radio.arrive(3)
+  expect radio.costs.total() == 54 and radio.costs.planner == 30  // It would have been 30.
 }

@@ -46,3 +46,16 @@ test "learning counts the linger time as part of a spell" {
   expect radio.release(21) == Advice { level: 0, ask_again_at: 24 }
   expect radio.advise(24) == Advice { level: 1, ask_again_at: 46 }
 }
+
+test "a radio learns that packets come every 100 ticks" {
+  var radio = new_radio(learns: true), totals = List<i128>()
+  for packet in [100, 200, 300, 400, 500, 600] {
+    var advice = radio.release(packet - 100)
+    while advice.ask_again_at is some(now) and now < packet { advice = radio.advise(now) }
+    _ = radio.arrive(packet)
+    totals.push(radio.costs.total())
+  }
+
+  // The spells cost 260, 260, 260, 218, 150 and 130, which is what the planner pays.
+  expect totals == [260, 520, 780, 998, 1148, 1278]
+}

@@ -62,3 +62,13 @@ test "an old time doesn't make an arrival a straggler" {
   _ = radio.arrive(2)
   expect radio.release(3).ask_again_at == 8
 }
+
+test "a refused release is made again at the latest time" {
+  var radio = new_radio()
+  _ = radio.release(0)
+  _ = radio.advise(5)
+  expect radio.arrive(4) == 1  // It counts as coming at 5.
+
+  advice = radio.release(4) catch refusal { radio.release(refusal.latest) }
+  expect advice == Advice { level: 0, ask_again_at: 10 }
+}

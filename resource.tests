@@ -55,3 +55,12 @@ test "a step after the end of time is never due" {
   expect radio.release(end - 5).ask_again_at == end
   expect radio.advise(end) == Advice { level: 1, ask_again_at: none }
 }
+
+test "a radio powers down between packets" {
+  var radio = new_radio()
+  expect radio.release(100) == Advice { level: 0, ask_again_at: 105 }
+  expect radio.advise(105) == Advice { level: 1, ask_again_at: 125 }
+  expect radio.advise(125) == Advice { level: 2, ask_again_at: none }
+  expect radio.arrive(200) == 2  // The level to restart from.
+  expect radio.costs.total() == 260 and radio.costs.planner == 130
+}

@@ -95,3 +95,21 @@ test "a spell that's as long as the linger time is learned from" {
   paid = idle_through(edit radio, [100, 100, 100, 100, 100, 100, 3, 100])
   expect paid == [260, 260, 260, 228, 196, 160, 30, 260]
 }
+
+test "a straggler finds a lingering radio ready" {
+  var radio = new_radio(linger: 3)
+  for packet in [100, 200, 300] {
+    _ = radio.release(packet - 100)
+    var advice = radio.forecast(packet - 100, packet)
+    while advice.ask_again_at is some(now) and now < packet { advice = radio.advise(now) }
+    _ = radio.arrive(packet)
+  }
+
+  expect radio.costs.total() == 584  // It would have been 498.
+
+  _ = radio.release(300)
+  expect radio.forecast(300, 400) == Advice { level: 0, ask_again_at: 303 }  // It would be 300.
+  expect radio.arrive(302) == 0  // The straggler would have found it off, and paid 130.
+  expect radio.costs.total() == 584 + 20
+  expect radio.release(302).ask_again_at == 305  // Work is still expected at 400.
+}
