@@ -1,9 +1,7 @@
 // A slow model of a resource without forecasts. It keeps a meter running tick by tick, and knows
 // nothing of thresholds. Its planner searches every plan, which the one in model.tests doesn't.
 import ./doze { Advice, Costs, Level }
-import ./helpers {
-  SmallLevels, has_no_slips, new_radio, plain_level, plain_planner_cost, resource_of,
-}
+import ./helpers { SmallLevels, plain_level, plain_planner_cost, resource_of }
 
 type Call = release | advise | arrive | wait(Wait)
 type Wait = Int where 1 <= it <= 9
@@ -69,17 +67,4 @@ test "any calls, on time or not, agree with a meter" (small: SmallLevels, calls:
 
     expect resource.level() == level and resource.costs == settled
   }
-}
-
-test "the clock is the latest time, and a spell keeps its start until an arrival" {
-  var radio = new_radio()
-  expect radio.clock == 0 and radio.idle_since() is none
-  _ = radio.release(10)
-  _ = radio.advise(15)
-  _ = radio.release(18)
-  expect radio.clock == 18 and radio.idle_since() == 10
-  expect radio.arrive(13) == 1
-  expect radio.clock == 18 and radio.idle_since() is none
-  expect radio.costs.spells == 1 and radio.costs.idle_ticks == 8
-  expect radio.costs.total() == 92 and radio.costs.planner == 62 and has_no_slips(radio.costs)
 }

@@ -1,4 +1,4 @@
-import ./helpers { levels_of, new_radio, resource_of }
+import ./helpers { has_no_slips, levels_of, new_radio, resource_of }
 
 test "each idle spell steps down from its own start" {
   var radio = new_radio()
@@ -63,4 +63,17 @@ test "a radio powers down between packets" {
   expect radio.advise(125) == Advice { level: 2, ask_again_at: none }
   expect radio.arrive(200) == 2  // The level to restart from.
   expect radio.costs.total() == 260 and radio.costs.planner == 130
+}
+
+test "the clock is the latest time, and a spell keeps its start until an arrival" {
+  var radio = new_radio()
+  expect radio.clock == 0 and radio.idle_since() is none
+  _ = radio.release(10)
+  _ = radio.advise(15)
+  _ = radio.release(18)
+  expect radio.clock == 18 and radio.idle_since() == 10
+  expect radio.arrive(13) == 1
+  expect radio.clock == 18 and radio.idle_since() is none
+  expect radio.costs.spells == 1 and radio.costs.idle_ticks == 8
+  expect radio.costs.total() == 92 and radio.costs.planner == 62 and has_no_slips(radio.costs)
 }
