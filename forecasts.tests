@@ -1,9 +1,9 @@
 // Forecasts, as a user of the package meets them.
 import ./doze { Advice, TimeWentBackward }
-import ./helpers { Outcome, has_no_slips, idle, levels_of, new_radio, radio, resource_of, switch }
+import ./helpers { Outcome, has_no_slips, idle, levels_of, new_radio, resource_of, switch }
 
 test "right forecasts come to cost what the planner pays" {
-  var radio = resource_of(radio())
+  var radio = new_radio()
   expect idle(edit radio, 0, 100, 100) == Outcome { moves: [(2, 1), (19, 2)], paid: 218 }
   expect idle(edit radio, 100, 200, 200) == Outcome { moves: [(100, 1), (105, 2)], paid: 150 }
   expect idle(edit radio, 200, 300, 300) == Outcome { moves: [(200, 2)], paid: 130 }
@@ -11,7 +11,7 @@ test "right forecasts come to cost what the planner pays" {
 }
 
 test "without forecasts, the same spells cost double" {
-  var radio = resource_of(radio())
+  var radio = new_radio()
   for start in [0, 100, 200] { _ = idle(edit radio, start, start + 100, none) }
   expect radio.costs.total() == 780
 }
@@ -27,13 +27,13 @@ test "savings grow from nothing" {
 }
 
 test "a wrong forecast costs more, but is no slip" {
-  var radio = resource_of(radio())
+  var radio = new_radio()
   expect idle(edit radio, 0, 3, 100) == Outcome { moves: [(2, 1)], paid: 54 }
   expect radio.costs.planner == 30 and has_no_slips(radio.costs)
 }
 
 test "a forecast during a spell replaces the one before it" {
-  var radio = resource_of(radio())
+  var radio = new_radio()
   _ = radio.release(0)
   expect radio.advise(5) == Advice { level: 1, ask_again_at: 25 }
   expect radio.forecast(10, 100) == Advice { level: 1, ask_again_at: 23 }
@@ -44,7 +44,7 @@ test "a forecast during a spell replaces the one before it" {
 }
 
 test "a forecast during use is for the coming spell, unless more work arrives" {
-  var radio = resource_of(radio())
+  var radio = new_radio()
   expect radio.forecast(0, 30) == Advice { level: 0, ask_again_at: none }
   expect radio.release(10) == Advice { level: 0, ask_again_at: 12 }
   expect radio.advise(12) == Advice { level: 1, ask_again_at: 35 }
@@ -59,7 +59,7 @@ test "a forecast during use is for the coming spell, unless more work arrives" {
 }
 
 test "withdrawing a forecast doesn't wake the resource, or undo its cost" {
-  var radio = resource_of(radio())
+  var radio = new_radio()
   _ = radio.release(0)
   _ = radio.forecast(0, 100)
   expect radio.advise(2) == Advice { level: 1, ask_again_at: 19 }

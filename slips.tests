@@ -10,7 +10,7 @@ fn ask_at(edit resource: Resource, times: [Int], arrival: Int) {
 }
 
 test "a late tick is allowed the holding cost of the level that it was spent in" {
-  var radio = resource_of(radio())
+  var radio = new_radio()
   ask_at(edit radio, [7, 30], arrival: 100)
   expect radio.costs.total() == 292 and radio.costs.planner == 130
   expect radio.costs.late_ticks == 7 and radio.costs.slip_allowance == 2 * 10 + 5 * 4
@@ -48,7 +48,7 @@ test "a caller who never asks, at the largest price, is allowed all that it paid
 }
 
 test "a forecast can spend only what the late ticks cost" {
-  var radio = resource_of(radio())
+  var radio = new_radio()
   ask_at(edit radio, [7, 30], arrival: 100)
   _ = radio.release(100)
   expect radio.forecast(100, 200).ask_again_at == 102
@@ -128,7 +128,7 @@ test "ticks are late from a forecast's step on, and add to what's affordable" {
 
 test "withdrawing a forecast whose step is due leaves only the ticks that were already late" {
   (now, late_ticks, allowance) = each((2, 0, 0), (4, 2, 20))
-  var radio = resource_of(radio())
+  var radio = new_radio()
   _ = radio.release(0)
   expect radio.forecast(0, 100) == Advice { level: 0, ask_again_at: 2 }
   expect radio.forecast(now, now) == Advice { level: 0, ask_again_at: 5 }
