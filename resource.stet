@@ -164,8 +164,8 @@ pub fn Resource.forecast(edit self, now: Ticks, expected_at: Ticks) -> Advice
 }
 
 // Takes the steps that are due, and says which level to occupy and when to ask again. It's safe to
-// ask early, or from a timer that was set for an earlier spell. A resource that's in use stays
-// ready.
+// ask sooner than that, or from a timer that was set for an earlier spell. A resource that's in use
+// stays ready.
 //
 // If something arrives in this same tick, call `arrive` first.
 pub fn Resource.advise(edit self, now: Ticks) -> Advice fails TimeWentBackward {
